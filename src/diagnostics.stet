@@ -1,0 +1,34 @@
+// The errors that a log can have, and how they're printed.
+
+// Both count from 1, and a column counts bytes.
+pub data Position { line: Int, column: Int }
+
+pub Position is Ordered
+
+pub table Problem | word: Str {
+  unknown_word    | "unknown-word"
+  misplaced       | "misplaced"
+  unended         | "unended"
+  missing         | "missing"
+  surplus         | "surplus"
+  malformed       | "malformed"
+  repeat          | "repeat"
+  range           | "range"
+  no_grades       | "no-grades"
+  order           | "order"
+  undeclared      | "undeclared"
+  not_run         | "not-run"
+  already_open    | "already-open"
+  not_open        | "not-open"
+  mismatch        | "mismatch"
+  zero_run        | "zero-run"
+  unclosed        | "unclosed"
+}
+
+pub data Diagnostic { problem: Problem, at: Position }
+
+pub fn Diagnostic.new(problem: Problem, at: Position) -> Diagnostic { Diagnostic { problem, at } }
+
+pub Diagnostic is Shown {
+  fn text(self) -> Text { "{@at.line}:{@at.column}: {@problem.word}" }
+}
