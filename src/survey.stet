@@ -9,7 +9,9 @@ pub type Kind = point | start(RunNumber) | finish(RunNumber)
 // The distance is in centimetres.
 pub data Observation { distance: Int, code: Text, kind: Kind }
 
-pub type Fault = range | order | already_open | not_open | mismatch | zero_run | unclosed
+// What can be wrong with one observation, and with the end of the list.
+pub type Fault = range | order | already_open | not_open | mismatch | zero_run
+pub data Unclosed {}
 
 // The start of the run that has this number and is open after these observations, if there is one.
 pub spec fn open_start(observations: [Observation], number: RunNumber) -> Observation? {
@@ -154,5 +156,7 @@ pub fn Survey.observe(edit self, observation: Observation) -> Distance? {
 pub fn Survey.check_closed(self) {
   claim succeeds == is_nothing_open(@accepted)
 
-  if not @open_runs.is_empty() { fail Fault.unclosed }
+  if not @open_runs.is_empty() { fail Unclosed {} }
 }
+
+pub fn Survey.is_open(self, number: RunNumber) -> Bool { @open_runs.has(number) }

@@ -32,7 +32,7 @@ test "each way for a run not to pair up" {
   expect check_pairs(:down, 500, [start(1, 1), finish(2, 1), finish(3, 1)]) fails :not_open
   expect check_pairs(:down, 500, [start(1, 1), finish(1, 1, "FL")]) fails :mismatch
   expect check_pairs(:down, 500, [start(1, 1), finish(1, 1)]) fails :zero_run
-  expect check_pairs(:down, 500, [start(1, 1), start(2, 2), finish(3, 1)]) fails :unclosed
+  expect check_pairs(:down, 500, [start(1, 1), start(2, 2), finish(3, 1)]) fails Unclosed {}
 }
 
 test "a finish says where its run started" {
