@@ -1,0 +1,72 @@
+// Returns the lines that would be printed for a log, with commas between them.
+fn outcome(lines: [Str]) -> Text {
+  var checker = Checker.new()
+  for line in lines { checker.add_line(line) }
+  match checker.finish() {
+    :graded(pipes) => pipes.map(pipe => pipe.text()).join(", ")
+    :rejected(errors) => errors.map(error => error.text()).join(", ")
+  }
+}
+
+const grades = "grades 5 10 20 40"
+
+test "pipes are graded in file order, by the codes declared so far" {
+  expect outcome([
+    grades,
+    "pipe Z up 1",
+    "end",
+    "code CR 5",
+    "",
+    "# x",
+    "pipe A up 1",
+    "1 CR",
+    "end",
+  ]) == "Z total=0 grade=1, A total=5 grade=2"
+}
+
+test "one error hides every grade, and blank lines are counted" {
+  expect outcome([grades, "pipe A up 1", "end", "", "# x", "  stop"]) == "6:3: unknown-word"
+}
+
+test "R2: placement is checked before the tokens" {
+  expect outcome([" 1", " end x", "end"]) == "1:2: misplaced, 2:2: misplaced, 3:1: misplaced"
+  expect outcome([grades, "pipe A up 1", each(" grades", " code")]) == "3:2: misplaced"
+}
+
+test "R3: a pipe line or the file's end leaves a block unended, and not unclosed" {
+  expect outcome([grades, "code DE 1 run", " pipe A up 1", "1 DE S1"]) == "3:2: unended"
+  expect outcome([grades, "pipe A up 1", "pipe B up 1", "end"]) == "2:1: unended"
+  expect outcome([grades, "pipe A up 1", "pipe A up 1"]) == "2:1: unended, 3:6: repeat"
+}
+
+test "R12: a wrong statement outside a block skips nothing" {
+  expect outcome(["x", "code", "grades"]) == "1:1: unknown-word, 2:5: missing, 3:7: missing"
+}
+
+test "R12: a block's error skips through its end, however that's written" {
+  expect outcome([grades, "pipe A up 1", "x", "y", "end z", "end"])
+    == "3:1: unknown-word, 6:1: misplaced"
+  expect outcome([grades, "pipe", "y", "end", "y"]) == "2:5: missing, 5:1: unknown-word"
+}
+
+test "R12: skipping stops at a pipe line or the file's end, with no unended" {
+  expect outcome([grades, "pipe A up 1", "x", "pipe A up 1", "y"])
+    == "3:1: unknown-word, 4:6: repeat"
+}
+
+test "R12: a skipped or misplaced line declares nothing" {
+  expect outcome([grades, "pipe A up 1", "code CR 1", "code CR 1", "pipe B up 1", "1 CR", "end"])
+    == "3:1: misplaced, 6:3: undeclared"
+}
+
+test "R12: an error at end closes the block" {
+  expect outcome([grades, "code DE 1 run", "pipe A up 1", "1 DE S1", "end", "end"])
+    == "4:6: unclosed, 6:1: misplaced"
+  expect outcome([grades, "code DE 1 run", "pipe A up 1", "1 DE S1", "end x", "end"])
+    == "5:5: surplus, 6:1: misplaced"
+}
+
+test "runs and distances don't carry over to the next block" {
+  expect outcome([grades, "code DE 1 run", "pipe A up 9", "1 DE S1", "pipe B up 9", "2 DE F1"])
+    == "3:1: unended, 6:6: not-open"
+}
