@@ -1,5 +1,5 @@
 // These tests run the real main on a simulated machine.
-import server/scenarios { CommandResult, run_command, write_file }
+import server/scenarios { CommandResult, read_file, run_command, write_file }
 
 fn with_tool(scene: fn()) { scenarios.run(main, autostart: false, scene) }
 
@@ -22,5 +22,55 @@ test "a missing file or a folder is unreadable" with scenarios {
   with_tool(() => {
     expect run_command(each("none.txt", "--help", "."))
       == CommandResult { exit_code: 2, stderr: "unreadable\n" }
+  })
+}
+
+const header = "grades 5 10 20 40\ncode CR 3\ncode DE 2 run\n"
+
+fn rejected(stdout: Str) -> CommandResult {
+  CommandResult { exit_code: 1, stdout, stderr: "rejected\n" }
+}
+
+test "a named file is graded, and left as it was" with scenarios {
+  with_tool(() => {
+    log = "{header}pipe A1 down 30\n1.5 CR\n2 DE S1\n5.01 DE F1\nend\n"
+    write_file("a.txt", log)
+    expect run_command("a.txt") == CommandResult { stdout: "A1 total=11 grade=3\n" }
+    expect read_file("a.txt") == log
+  })
+}
+
+test "the given examples that are graded" with scenarios {
+  with_tool(() => {
+    expect run_command("-", "{header}pipe B up 30\n20 DE S1\n17.0 DE F1\n0 CR\nend\n")
+      == CommandResult { stdout: "B total=9 grade=2\n" }
+
+    log = "{header}pipe A down 30 # edge\n30 CR\n30.00 DE\nend\n\npipe B up 1\nend"
+    expect run_command("-", log)
+      == CommandResult { stdout: "A total=5 grade=2\nB total=0 grade=1\n" }
+  })
+}
+
+test "the given examples that are rejected" with scenarios {
+  with_tool(() => {
+    expect run_command("-", "{header}pipe B up 30\n17 DE S1\n20 DE F1\nend\n")
+      == rejected("6:1: order\n")
+    expect run_command("-", "{header}pipe A down 30\n1 DE S1\n2 DE S2\n3 DE F2\nend\n")
+      == rejected("5:6: unclosed\n")
+
+    mismatched = "{header}code FL 1 run\npipe A down 30\n1 DE S1\n2 FL F1\nend\npipe B up\nend\n"
+    expect run_command("-", mismatched) == rejected("7:3: mismatch\n9:10: missing\n")
+
+    unended = "grades 5 10 20 40\ncode CR 3\npipe A down 30\n1 CR\npipe B down 30\n1 CR S1\nend\n"
+    expect run_command("-", unended) == rejected("3:1: unended\n6:6: not-run\n")
+  })
+}
+
+test "a line loses one CR, and keeps a byte-order mark" with scenarios {
+  with_tool(() => {
+    expect run_command("-", "grades 1 2 3 4\r\npipe A up 1\r\nend\r")
+      == CommandResult { stdout: "A total=0 grade=1\n" }
+    expect run_command("-", "grades 1 2 3 4\r\r\n") == rejected("1:14: malformed\n")
+    expect run_command("-", "\u{feff}grades 1 2 3 4\n") == rejected("1:1: unknown-word\n")
   })
 }

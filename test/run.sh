@@ -26,3 +26,33 @@ check 2 '' 'unreadable\n' ''
 check 2 '' 'unreadable\n' --help
 check 2 '' 'unreadable\n' .
 check 2 '' 'unreadable\n' - < .
+
+printf 'grades 5 10 20 40\ncode CR 5\npipe A down 30\n1.5 CR # \377\000\nend\n' > good.txt
+graded='A total=5 grade=2\n'
+check 0 "$graded" '' good.txt
+check 0 "$graded" '' - < good.txt
+cat good.txt | check 0 "$graded" '' -
+cat good.txt | check 0 "$graded" '' /dev/stdin
+
+# Any path will do: one that looks like an option, one that isn't UTF-8, a link or a named pipe.
+for name in -x -- "$(printf 'log\377')"; do
+  cp good.txt "./$name"
+  check 0 "$graded" '' "$name"
+done
+ln -s good.txt link
+check 0 "$graded" '' "$PWD/link"
+mkfifo fifo
+timeout 20 cp good.txt fifo &
+check 0 "$graded" '' fifo
+wait
+
+cat good.txt good.txt > bad.txt
+check 1 '6:1: repeat\n7:6: repeat\n8:6: repeat\n' 'rejected\n' bad.txt
+
+# Output that's lost must not look like success.
+if [ -w /dev/full ]; then
+  code=0
+  "$PROGRAM" good.txt > /dev/full 2> err || code=$?
+  [ "$code" = 3 ] || { echo "a full disk: exit code $code, not 3"; exit 1; }
+  grep -qx unwritable err
+fi
