@@ -1,5 +1,6 @@
 // These tests run the real main on a simulated machine.
 import server/scenarios { CommandResult, read_file, run_command, write_file }
+import ./sample_logs { Damage, SamplePipe, damaged, valid_lines }
 
 fn with_tool(scene: fn()) { scenarios.run(main, autostart: false, scene) }
 
@@ -73,4 +74,53 @@ test "a line loses one CR, and keeps a byte-order mark" with scenarios {
     expect run_command("-", "grades 1 2 3 4\r\r\n") == rejected("1:14: malformed\n")
     expect run_command("-", "\u{feff}grades 1 2 3 4\n") == rejected("1:1: unknown-word\n")
   })
+}
+
+test "P4: a mirrored pipe has the same total and grade" (pipes: List<SamplePipe>) with scenarios {
+  with_tool(() => {
+    original = run_command("-", valid_lines(pipes).join("\n"))
+    expect original.exit_code == 0 and original.stdout.count("\n") == pipes.size
+    expect run_command("-", valid_lines(pipes.map(pipe => pipe.mirrored())).join("\n")) == original
+  })
+}
+
+fn is_number_after(word: Str, prefix: Str) -> Bool {
+  word.strip_prefix(prefix)?.parse_digits(10) is not none
+}
+
+fn is_grade_line(line: Str) -> Bool {
+  line.split(' ').list() is [_, total, grade]
+    and is_number_after(total, "total=")
+    and is_number_after(grade, "grade=")
+}
+
+fn diagnostic_position(line: Str) -> (Int, Int)? {
+  [line_number, column, _] = line.split(':').list() else return none
+  (try line_number.parse_digits(10), try column.parse_digits(10))
+}
+
+fn expect_grades_or_diagnostics(input: [u8]) {
+  outcome = run_command("-", input)
+  lines = outcome.stdout.lines()
+  if outcome.exit_code == 0 {
+    expect outcome.stderr == "" and lines.all(line => is_grade_line(line))
+  } else {
+    positions = lines.filter_map(line => diagnostic_position(line))
+    expect outcome.exit_code == 1 and outcome.stderr == "rejected\n"
+    expect positions.size == lines.size and positions.size > 0 and positions.is_sorted()
+  }
+}
+
+test "P5: any bytes give grades alone or diagnostics alone" (input: List<u8>) with scenarios {
+  with_tool(() => expect_grades_or_diagnostics(input))
+}
+
+test "P5: so does a damaged log" (
+  pipes: List<SamplePipe>,
+  damages: List<Damage>,
+  stray_bytes: List<(u16, u8)>,
+) with scenarios {
+  var input = damaged(valid_lines(pipes), damages).join("\n").into_bytes()
+  for (position, byte) in stray_bytes { input.insert(position % (input.size + 1), byte) }
+  with_tool(() => expect_grades_or_diagnostics(input))
 }

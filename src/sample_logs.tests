@@ -1,0 +1,107 @@
+// Writes valid logs from generated values, and damages them.
+
+type Gap = Int where 0 <= it <= 450
+type RunCode = de | fl
+type Slot = Int where 0 <= it <= 2  // With so few, runs often overlap and reuse a number.
+
+// The camera moves some centimetres, and then notes a point, or starts or finishes a run.
+pub data Step { gap: Gap, code: RunCode?, slot: Slot? }
+
+type Steps = List<Step> where it.size <= 200  // These fit in 9999.99 m.
+
+pub data SamplePipe { is_down: Bool, steps: Steps, last_gap: Gap }
+
+// Uses the fewest places that will do.
+fn metres(centimetres: Int) -> Text {
+  whole = centimetres / 100
+  places = centimetres % 100
+  if places == 0 { return "{whole}" }
+  if places % 10 == 0 { "{whole}.{places / 10}" } else { "{whole}.{places.zero_pad(2)}" }
+}
+
+// Returns how far the camera has gone at each observation, and the rest of that line.
+fn SamplePipe.observations(self) -> List<(Int, Text)> {
+  var lines = List<(Int, Text)>(), open = Map<Int, (Int, Text)>(), travelled = 0
+  for step in @steps {
+    travelled += step.gap
+    name = step.code.map(code => code.name.upper_ascii()) else "CR"
+    if step.code is none or step.slot is none {
+      lines.push((travelled, name))
+      continue
+    }
+
+    number = [1, 10, 99][step.slot else 0]
+    if open.swap_remove(number) is some((started, started_name)) {
+      if started == travelled { travelled += 1 }
+      lines.push((travelled, "{started_name} F{number}"))
+    } else {
+      open[number] = (travelled, name)
+      lines.push((travelled, "{name} S{number}"))
+    }
+  }
+
+  for number, (_, name) in open { lines.push((travelled + 1, "{name} F{number}")) }
+
+  lines
+}
+
+// The pipe's mirror image has the other direction, and LENGTH minus each distance.
+pub fn SamplePipe.mirrored(self) -> SamplePipe { SamplePipe { ..self, is_down: not @is_down } }
+
+pub fn valid_lines(pipes: [SamplePipe]) -> List<Text> {
+  var lines: List<Text> = ["grades 5 10 20 40", "code CR 3", "code DE 2 run", "code FL 1 run"]
+  for index, pipe in pipes {
+    observations = pipe.observations()
+    length = max((observations.last()?.0 else 0) + pipe.last_gap, 1)
+    lines.push("pipe P{index} {if pipe.is_down { "down" } else { "up" }} {metres(length)}")
+    for (travelled, rest) in observations {
+      lines.push("{metres(if pipe.is_down { travelled } else { length - travelled })} {rest}")
+    }
+
+    lines.push("end")
+  }
+
+  lines
+}
+
+const spare_words: List<Text> = [
+  "grades", "code", "pipe", "end", "run", "up", "down", "P0", "CR", "DE", "FL", "XX", "S1", "F1",
+  "S10", "F10", "S99", "F99", "S01", "F100", "0", "0.00", "1", "01.5", "100", "101", "9999.99",
+  "10000", "1000000", "1.", "#", "\r", "",
+]
+
+// Positions wrap around, so that any value does something.
+pub type Damage =
+  | drop_line(line: u16)
+  | copy_line(from: u16, to: u16)
+  | copy_word(from: u16, to: u16, position: u8)
+  | set_word(line: u16, position: u8, word: u8)
+  | add_word(line: u16, word: u8)
+
+pub fn damaged(take lines: List<Text>, damages: [Damage]) -> List<Text> {
+  for damage in damages {
+    size = lines.size
+    if size == 0 { break }
+    match damage {
+      :drop_line(line) => _ = lines.remove(line % size)
+      :copy_line(from, to) => lines.insert(to % (size + 1), lines[from % size])
+      :copy_word(from, to, position) => {
+        words = lines[from % size].split(' ').list()
+        lines[to % size] = with_word(lines[to % size], position, words[position % words.size])
+      }
+      :set_word(line, position, word) =>
+        lines[line % size] = with_word(lines[line % size], position, spare_word(word))
+      :add_word(line, word) => lines[line % size] += "\t{spare_word(word)}"
+    }
+  }
+
+  lines
+}
+
+fn spare_word(choice: Int) -> Str { spare_words[choice % spare_words.size] }
+
+fn with_word(line: Str, position: Int, word: Str) -> Text {
+  var words = line.split(' ').list()
+  words[position % words.size] = word
+  words.join(" ")
+}
