@@ -1,3 +1,7 @@
+import ./diagnostics { Problem }
+import ./model
+import ./sample_logs { Damage, SamplePipe, damaged, spare_words, valid_lines }
+
 // Returns the lines that would be printed for a log, with commas between them.
 fn outcome(lines: [Str]) -> Text {
   var checker = Checker.new()
@@ -69,4 +73,57 @@ test "R12: an error at end closes the block" {
 test "runs and distances don't carry over to the next block" {
   expect outcome([grades, "code DE 1 run", "pipe A up 9", "1 DE S1", "pipe B up 9", "2 DE F1"])
     == "3:1: unended, 6:6: not-open"
+}
+
+fn outcome_checked_by_model(lines: [Text]) -> Text {
+  actual = outcome(lines.map(line => line[..]))
+  expect actual == model.expected_output(lines).join(", ")
+  actual
+}
+
+test "matches the model on valid and damaged logs" (
+  pipes: List<SamplePipe>,
+  damages: List<Damage>,
+) {
+  for count in 0..=min(damages.size, 3) {
+    _ = outcome_checked_by_model(damaged(valid_lines(pipes), damages[..count]))
+  }
+
+  _ = outcome_checked_by_model(damaged(valid_lines(pipes), damages))
+}
+
+test "matches the model on every small slip in one log, which between them give every error" {
+  log: List<Text> = [
+    grades,
+    "code CR 3",
+    "code DE 2 run",
+    "code FL 1 run",
+    "pipe P0 down 100",
+    "1 DE S1",
+    "01.5 FL S10",
+    "2 CR",
+    "3 DE F1",
+    "100 FL F10",
+    "end",
+    "pipe P1 up 9",
+    "9 DE S99",
+    "1 DE F99",
+    "0 FL",
+    "end",
+  ]
+
+  var slips = List<Damage>()
+  for line in 0..u16(log.size) {
+    slips.push(:drop_line(line))
+    for to in 0..=u16(log.size) { slips.push(:copy_line(line, to)) }
+    for word in 0..u8(spare_words.size) {
+      slips.push(:add_word(line, word))
+      for position in 0..u8(log[line].count(" ") + 1) {
+        slips.push(:set_word(line, position, word))
+      }
+    }
+  }
+
+  outcomes = slips.map(slip => outcome_checked_by_model(damaged(log, [slip]))).join(", ")
+  for problem in Problem.all { expect outcomes.contains(": {problem.word}") }
 }

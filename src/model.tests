@@ -1,0 +1,186 @@
+// A slow, plain version of SPEC.md, which the checker is compared with. It shares no code with the
+// program, and has to stay that way.
+
+data Word { text: Text, column: Int }
+data Line { number: Int, words: List<Word> }
+data Mistake { message: Text }
+
+fn split_line(number: Int, raw: Str) -> Line {
+  var words = List<Word>(), is_in_word = false
+  for index, byte in raw.bytes {
+    if byte == '#' or (byte == '\r' and index == raw.size - 1) { break }
+    is_blank = byte == ' ' or byte == '\t'
+    if not is_blank {
+      if not is_in_word { words.push(Word { text: "", column: index + 1 }) }
+      words[words.size - 1].text.push_char(Char(byte))
+    }
+
+    is_in_word = not is_blank
+  }
+
+  Line { number, words }
+}
+
+fn Line.word(self, index: Int) -> Str { @words[index].text }
+
+fn Line.mistake(self, index: Int, problem: Str) -> Mistake {
+  Mistake { message: "{@number}:{@words[index].column}: {problem}" }
+}
+
+fn Line.int(self, index: Int) -> Int { @word(index).to_int() else panic("not a number") }
+
+fn Line.centimetres(self, index: Int) -> Int {
+  (whole, places) = @word(index).cut('.')
+  "{whole}{(places else "").pad_end(2, '0')}".to_int() else panic("not a distance")
+}
+
+const digits = "0123456789"
+const capitals = "ABCDEFGHIJKLMNOPQRSTUVWXYZ"
+
+fn is_made_of(text: Str, alphabet: Str, most: Int) -> Bool {
+  1 <= text.size <= most and text.bytes.all(byte => alphabet.has(byte))
+}
+
+type Shape = keyword | number | name | run | id | direction | metres | mark
+
+fn Shape.fits(self, text: Str) -> Bool {
+  match self {
+    :keyword => true
+    :number => is_made_of(text, digits, 6)
+    :name => is_made_of(text, capitals, 4)
+    :run => text == "run"
+    :id => is_made_of(text, "{digits}{capitals}{capitals.lower_ascii()}-", 16)
+    :direction => text == "down" or text == "up"
+    :metres => {
+      (whole, places) = text.cut('.')
+      is_made_of(whole, digits, 4) and is_made_of(places else "0", digits, 2)
+    }
+    :mark =>
+      text.size >= 2 and "SF".has(text[0]) and text[1] != '0' and is_made_of(text[1..], digits, 2)
+  }
+}
+
+// R4
+fn Line.check_shapes(self, shapes: [Shape], optional: Int = 0) {
+  last = @words[@words.size - 1]
+  if @words.size < shapes.size - optional {
+    fail Mistake { message: "{@number}:{last.column + last.text.char_count()}: missing" }
+  }
+
+  if @words.size > shapes.size { fail @mistake(shapes.size, "surplus") }
+  for index, word in @words {
+    if not shapes[index].fits(word.text) { fail @mistake(index, "malformed") }
+  }
+}
+
+// R1 and R2, for a line that isn't one of the statements allowed where it is.
+fn Line.stray(self) -> Mistake {
+  is_known = digits.has(@word(0)[0]) or @word(0) is "grades" | "code" | "end"
+  @mistake(0, if is_known { "misplaced" } else { "unknown-word" })
+}
+
+// The valid `grades`, `code` and `pipe` lines so far.
+data Earlier { lines: List<Line> = [] }
+
+fn Earlier.grades(self) -> Line? { try @lines.first_where(line => line.word(0) == "grades") }
+
+fn Earlier.named(self, keyword: Str, name: Str) -> Line? {
+  try @lines.first_where(line => line.word(0) == keyword and line.word(1) == name)
+}
+
+fn Earlier.declare(edit self, line: Line) {
+  if line.word(0) == "grades" {
+    line.check_shapes([:keyword, :number, :number, :number, :number])
+    if @grades() is not none { fail line.mistake(0, "repeat") }
+    if line.int(1) < 1 { fail line.mistake(1, "range") }
+    for index in 2..=4 {
+      if not (line.int(index) > line.int(index - 1)) { fail line.mistake(index, "range") }
+    }
+  } else if line.word(0) == "code" {
+    line.check_shapes([:keyword, :name, :number, :run], optional: 1)
+    if @named("code", line.word(1)) is not none { fail line.mistake(1, "repeat") }
+    if not (1 <= line.int(2) <= 100) { fail line.mistake(2, "range") }
+  } else if line.word(0) == "pipe" {
+    line.check_shapes([:keyword, :id, :direction, :metres])
+    if @grades() is none { fail line.mistake(0, "no-grades") }
+    if @named("pipe", line.word(1)) is not none { fail line.mistake(1, "repeat") }
+    if line.centimetres(3) == 0 { fail line.mistake(3, "range") }
+  } else {
+    fail line.stray()
+  }
+
+  @lines.push(line)
+}
+
+// Takes a block from its valid `pipe` line through its `end`, if it has one.
+fn Earlier.grade_block(self, block: [Line]) -> Text {
+  pipe = block[0]
+  var total = 0, starts = List<Line>()
+  for index in 1..block.size {
+    line = block[index]
+    if line.word(0) == "end" {
+      line.check_shapes([:keyword])
+      if starts.size > 0 { fail starts[0].mistake(2, "unclosed") }
+      grades = @grades() else panic("a valid pipe has grades")
+      grade = 1 + [1, 2, 3, 4].count(position => grades.int(position) <= total)
+      return "{pipe.word(1)} total={total} grade={grade}"
+    }
+
+    if not digits.has(line.word(0)[0]) { fail line.stray() }
+    line.check_shapes([:metres, :name, :mark], optional: 1)
+    distance = line.centimetres(0)
+    if distance > pipe.centimetres(3) { fail line.mistake(0, "range") }
+    moved = if index == 1 { 0 } else { distance - block[index - 1].centimetres(0) }
+    if pipe.word(2) == "down" and moved < 0 { fail line.mistake(0, "order") }
+    if pipe.word(2) == "up" and moved > 0 { fail line.mistake(0, "order") }
+    code = @named("code", line.word(1)) else fail line.mistake(1, "undeclared")
+    if line.words.size == 2 {
+      total += code.int(2)
+      continue
+    }
+
+    if code.words.size == 3 { fail line.mistake(2, "not-run") }
+    open = starts.find_where(start => start.word(2)[1..] == line.word(2)[1..])
+    if line.word(2).starts_with("S") {
+      if open is not none { fail line.mistake(2, "already-open") }
+      starts.push(line)
+      continue
+    }
+
+    start = starts.remove(open else fail line.mistake(2, "not-open"))
+    if start.word(1) != line.word(1) { fail line.mistake(1, "mismatch") }
+    if start.centimetres(0) == distance { fail line.mistake(0, "zero-run") }
+    for _ in 0..(distance - start.centimetres(0)).abs() by 100 { total += code.int(2) }
+  }
+
+  fail pipe.mistake(0, "unended")
+}
+
+// Returns the lines of standard output.
+pub fn expected_output(log: [Text]) -> List<Text> {
+  var lines = List<Line>()
+  for index, raw in log { lines.push(split_line(index + 1, raw)) }
+  lines.retain(line => line.words.size > 0)
+
+  var earlier = Earlier {}, grades = List<Text>(), errors = List<Text>(), from = 0
+  while from < lines.size {
+    // A block reaches equally far whether or not it has an error.
+    is_block = lines[from].word(0) == "pipe"
+    var to = from + 1
+    while is_block and to < lines.size and lines[to - 1].word(0) != "end" {
+      if lines[to].word(0) == "pipe" { break }
+      to += 1
+    }
+
+    {
+      earlier.declare(lines[from])
+      if is_block { grades.push(earlier.grade_block(lines[from..to])) }
+    } catch mistake {
+      errors.push(mistake.message)
+    }
+
+    from = to
+  }
+
+  if errors.size > 0 { errors } else { grades }
+}
