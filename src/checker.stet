@@ -64,6 +64,8 @@ fn Checker.abandon_block(edit self) {
 }
 
 fn Checker.apply(edit self, statement: Statement?, line_tokens: [Token]) {
+  require line_tokens.size > 0
+
   at = line_tokens[0].at
   match statement else fail Diagnostic(:unknown_word, at) {
     :grades => {

@@ -1,6 +1,8 @@
 // pipecheck FILE
 //
 // Checks the defect log in FILE, or on standard input if that's `-`, and grades its pipes.
+must only panic explicitly
+
 import io
 import ./checker { Checker, Report }
 

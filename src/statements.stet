@@ -28,7 +28,7 @@ pub data PipeLine { at: Position, id: Field<Text>, direction: Direction, length:
 pub data ObservationLine { distance: Field<Distance>, name: Field<Text>, mark: Field<Kind>? }
 
 fn check_count(tokens: [Token], least: Int, most: Int) {
-  require 1 <= tokens.size, least <= most
+  require tokens.size > 0, least <= most
 
   if tokens.size < least {
     fail Diagnostic(:missing, tokens[tokens.size - 1].just_after())
@@ -44,6 +44,8 @@ fn field<T>(token: Token, shape: fn([u8]) -> T?) -> Field<T> {
 
 // grades A B C D
 pub fn parse_grades(tokens: [Token]) -> GradesLine {
+  require tokens.size > 0
+
   check_count(tokens, least: 5, most: 5)
   GradesLine {
     at: tokens[0].at,
@@ -58,6 +60,8 @@ pub fn parse_grades(tokens: [Token]) -> GradesLine {
 
 // code NAME SCORE [run]
 pub fn parse_code(tokens: [Token]) -> CodeLine {
+  require tokens.size > 0
+
   check_count(tokens, least: 3, most: 4)
   name = field(tokens[1], shapes.name)
   score = field(tokens[2], shapes.number)
@@ -67,6 +71,8 @@ pub fn parse_code(tokens: [Token]) -> CodeLine {
 
 // pipe ID DIRECTION LENGTH
 pub fn parse_pipe(tokens: [Token]) -> PipeLine {
+  require tokens.size > 0
+
   check_count(tokens, least: 4, most: 4)
   PipeLine {
     at: tokens[0].at,
@@ -78,6 +84,8 @@ pub fn parse_pipe(tokens: [Token]) -> PipeLine {
 
 // DISTANCE NAME [MARK]
 pub fn parse_observation(tokens: [Token]) -> ObservationLine {
+  require tokens.size > 0
+
   check_count(tokens, least: 2, most: 3)
   ObservationLine {
     distance: field(tokens[0], shapes.distance),
@@ -86,4 +94,8 @@ pub fn parse_observation(tokens: [Token]) -> ObservationLine {
   }
 }
 
-pub fn parse_end(tokens: [Token]) { check_count(tokens, least: 1, most: 1) }
+pub fn parse_end(tokens: [Token]) {
+  require tokens.size > 0
+
+  check_count(tokens, least: 1, most: 1)
+}

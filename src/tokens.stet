@@ -6,7 +6,7 @@ const blanks = ascii_set(" \t")
 // The longest statement has five tokens, and only the first extra one is ever reported.
 const max_tokens = 6
 
-pub data Token { bytes: [u8], at: Position }
+pub data Token { bytes: [u8], at: Position } where at.column <= Int.max_value() - bytes.size
 
 pub fn Token.just_after(self) -> Position { Position { ..@at, column: @at.column + @bytes.size } }
 
