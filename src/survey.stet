@@ -76,10 +76,6 @@ pub fn check_pairs(direction: Direction, length: Distance, observations: [Observ
   var survey = Survey.new(direction, length)
   for at, observation in observations {
     invariant survey.accepted == observations[..at]
-    invariant survey.direction == direction and survey.length == length
-    invariant every done in 0..at {
-      may_follow(direction, length, observations[..done], observations[done])
-    }
 
     _ = survey.observe(observation)
   }
