@@ -9,6 +9,13 @@ import ./tokens { Token }
 pub type Statement = grades | code | pipe | observation | end
 
 pub fn Statement.picked_by(first: Token) -> Statement? {
+  // R1
+  claim (result == :observation) == (first.bytes.first() is some('0'..='9'))
+  claim (result == :grades) == (first.bytes == "grades")
+  claim (result == :code) == (first.bytes == "code")
+  claim (result == :pipe) == (first.bytes == "pipe")
+  claim (result == :end) == (first.bytes == "end")
+
   if first.bytes.first() is some(byte) and byte.is_digit() { return :observation }
   match first.bytes {
     "grades" => :grades
@@ -26,6 +33,36 @@ pub data GradesLine { at: Position, thresholds: [Field<Int>; 4] }
 pub data CodeLine { name: Field<Text>, score: Field<Int>, can_run: Bool }
 pub data PipeLine { at: Position, id: Field<Text>, direction: Direction, length: Field<Distance> }
 pub data ObservationLine { distance: Field<Distance>, name: Field<Text>, mark: Field<Kind>? }
+
+spec type Shape = keyword | number | name | run | id | direction | metres | mark
+
+spec fn Shape.fits(self, token: Token) -> Bool {
+  match self {
+    :keyword => true
+    :number => shapes.number(token.bytes) is not none
+    :name => shapes.name(token.bytes) is not none
+    :run => token.bytes == "run"
+    :id => shapes.id(token.bytes) is not none
+    :direction => shapes.direction(token.bytes) is not none
+    :metres => shapes.distance(token.bytes) is not none
+    :mark => shapes.mark(token.bytes) is not none
+  }
+}
+
+// R4: the error, if any, of a line that should have this form. Its last token may be optional.
+spec fn form_error(tokens: [Token], form: [Shape], optional: Int) -> Diagnostic? {
+  last = tokens.last() else return none
+  if tokens.size < form.size - optional { return Diagnostic(:missing, last.just_after()) }
+  if tokens.size > form.size { return Diagnostic(:surplus, tokens[form.size].at) }
+  for index, token in tokens {
+    if not form[index].fits(token) { return Diagnostic(:malformed, token.at) }
+  }
+
+  none
+}
+
+// Whether a field has what was read from a token, and that token's position.
+spec fn Field.is_from(self, token: Token, value: T?) -> Bool { value == @value and @at == token.at }
 
 fn check_count(tokens: [Token], least: Int, most: Int) {
   require tokens.size > 0, least <= most
@@ -45,6 +82,18 @@ fn field<T>(token: Token, shape: fn([u8]) -> T?) -> Field<T> {
 // grades A B C D
 pub fn parse_grades(tokens: [Token]) -> GradesLine {
   require tokens.size > 0
+  claim if form_error(tokens, [:keyword, :number, :number, :number, :number], optional: 0)
+      is some(error) {
+    fails error
+  } else {
+    succeeds
+  }
+
+  claim if succeeds {
+    result.at == tokens[0].at and every index, threshold in result.thresholds {
+      threshold.is_from(tokens[index + 1], shapes.number(tokens[index + 1].bytes))
+    }
+  }
 
   check_count(tokens, least: 5, most: 5)
   GradesLine {
@@ -61,6 +110,17 @@ pub fn parse_grades(tokens: [Token]) -> GradesLine {
 // code NAME SCORE [run]
 pub fn parse_code(tokens: [Token]) -> CodeLine {
   require tokens.size > 0
+  claim if form_error(tokens, [:keyword, :name, :number, :run], optional: 1) is some(error) {
+    fails error
+  } else {
+    succeeds
+  }
+
+  claim if succeeds {
+    result.name.is_from(tokens[1], shapes.name(tokens[1].bytes))
+      and result.score.is_from(tokens[2], shapes.number(tokens[2].bytes))
+      and result.can_run == (tokens.size == 4)
+  }
 
   check_count(tokens, least: 3, most: 4)
   name = field(tokens[1], shapes.name)
@@ -72,6 +132,18 @@ pub fn parse_code(tokens: [Token]) -> CodeLine {
 // pipe ID DIRECTION LENGTH
 pub fn parse_pipe(tokens: [Token]) -> PipeLine {
   require tokens.size > 0
+  claim if form_error(tokens, [:keyword, :id, :direction, :metres], optional: 0) is some(error) {
+    fails error
+  } else {
+    succeeds
+  }
+
+  claim if succeeds {
+    result.at == tokens[0].at
+      and result.id.is_from(tokens[1], shapes.id(tokens[1].bytes))
+      and result.direction == shapes.direction(tokens[2].bytes)
+      and result.length.is_from(tokens[3], shapes.distance(tokens[3].bytes))
+  }
 
   check_count(tokens, least: 4, most: 4)
   PipeLine {
@@ -85,6 +157,21 @@ pub fn parse_pipe(tokens: [Token]) -> PipeLine {
 // DISTANCE NAME [MARK]
 pub fn parse_observation(tokens: [Token]) -> ObservationLine {
   require tokens.size > 0
+  claim if form_error(tokens, [:metres, :name, :mark], optional: 1) is some(error) {
+    fails error
+  } else {
+    succeeds
+  }
+
+  claim if succeeds {
+    result.distance.is_from(tokens[0], shapes.distance(tokens[0].bytes))
+      and result.name.is_from(tokens[1], shapes.name(tokens[1].bytes))
+      and if tokens.get(2) is some(token) {
+        result.mark is some(mark) and mark.is_from(token, shapes.mark(token.bytes))
+      } else {
+        result.mark is none
+      }
+  }
 
   check_count(tokens, least: 2, most: 3)
   ObservationLine {
@@ -96,6 +183,11 @@ pub fn parse_observation(tokens: [Token]) -> ObservationLine {
 
 pub fn parse_end(tokens: [Token]) {
   require tokens.size > 0
+  claim if form_error(tokens, [:keyword], optional: 0) is some(error) {
+    fails error
+  } else {
+    succeeds
+  }
 
   check_count(tokens, least: 1, most: 1)
 }
