@@ -5,17 +5,92 @@ import ./statements { CodeLine, GradesLine, PipeLine }
 
 pub data Code { score: Score, can_run: Bool }
 
-pub type Declarations { thresholds: Thresholds?, codes: Map<Text, Code>, pipe_ids: Set<Text> }
+// The first of these lines that declares a name.
+pub spec fn line_declaring(lines: [CodeLine], name: Text) -> CodeLine? {
+  lines.first_where(line => line.name.value == name)
+}
+
+pub spec fn thresholds_in(line: GradesLine) -> [Int] {
+  [a, b, c, d] = line.thresholds
+  [a.value, b.value, c.value, d.value]
+}
+
+// R6
+pub spec fn may_add_grades(earlier: GradesLine?, line: GradesLine) -> Bool {
+  least = thresholds_in(line)
+  earlier is none and 1 <= least[0] < least[1] < least[2] < least[3]
+}
+
+// R7
+pub spec fn may_add_code(earlier: [CodeLine], line: CodeLine) -> Bool {
+  line_declaring(earlier, line.name.value) is none and 1 <= line.score.value <= 100
+}
+
+// R8
+pub spec fn may_add_pipe(grades: GradesLine?, earlier: [PipeLine], line: PipeLine) -> Bool {
+  grades is not none
+    and (every other in earlier { other.id.value != line.id.value })
+    and line.length.value > 0
+}
+
+pub type Declarations {
+  thresholds: Thresholds?,
+  codes: Map<Text, Code>,
+  pipe_ids: Set<Text>,
+
+  // The lines that were accepted.
+  pub readonly grades_line: ProofOnly<GradesLine?>,
+  pub readonly code_lines: ProofOnly<List<CodeLine>>,
+  pub readonly pipe_lines: ProofOnly<List<PipeLine>>,
+}
+  // What's stored is just what those lines say.
+  claim match @grades_line {
+    some(line) => @thresholds is some(stored) and stored == thresholds_in(line)
+    none => @thresholds is none
+  }
+  claim every name: Text {
+    is_as_declared(@codes.get(name), line_declaring(@code_lines, name))
+  }
+  claim every id: Text {
+    @pipe_ids.has(id) == @pipe_lines.any(line => line.id.value == id)
+  }
+
   // R12: a wrong statement has no effect.
   claim every method {
     if fails { identical(self, old self) }
   }
 
+  // No later line changes what a pipe is scored or graded by.
+  claim every method {
+    (old @thresholds is none or @thresholds == old @thresholds)
+      and every name, code in old @codes { @codes.get(name) == code }
+  }
+
+pub spec fn is_as_declared(code: Code?, line: CodeLine?) -> Bool {
+  declared = line else return code is none
+  code is some(stored)
+    and stored.score == declared.score.value
+    and stored.can_run == declared.can_run
+}
+
 pub fn Declarations.new() -> Declarations {
-  Declarations { thresholds: none, codes: Map(), pipe_ids: Set() }
+  claim result.grades_line is none and result.code_lines == [] and result.pipe_lines == []
+
+  Declarations {
+    thresholds: none,
+    codes: Map(),
+    pipe_ids: Set(),
+    grades_line: proof_only(none),
+    code_lines: proof_only([]),
+    pipe_lines: proof_only([]),
+  }
 }
 
 pub fn Declarations.add_grades(edit self, line: GradesLine) {
+  claim succeeds == may_add_grades(old @grades_line, line)
+  claim if succeeds { @grades_line == line }
+  claim @code_lines == old @code_lines and @pipe_lines == old @pipe_lines
+
   if @thresholds is not none { fail Diagnostic(:repeat, line.at) }
 
   var previous = 0
@@ -26,21 +101,40 @@ pub fn Declarations.add_grades(edit self, line: GradesLine) {
 
   [a, b, c, d] = line.thresholds
   @thresholds = [a.value, b.value, c.value, d.value]
+  @grades_line = proof_only(line)
 }
 
 pub fn Declarations.add_code(edit self, line: CodeLine) {
+  claim succeeds == may_add_code(old @code_lines, line)
+  claim if succeeds { @code_lines == old @code_lines + [line] }
+  claim @grades_line == old @grades_line and @pipe_lines == old @pipe_lines
+
   if @codes.has(line.name.value) { fail Diagnostic(:repeat, line.name.at) }
   score = Score.of(line.score.value) else fail Diagnostic(:range, line.score.at)
   @codes[line.name.value] = Code { score, can_run: line.can_run }
+  @code_lines = proof_only(@code_lines + [line])
 }
 
 // Returns the thresholds that the pipe is graded by.
 pub fn Declarations.add_pipe(edit self, line: PipeLine) -> Thresholds {
+  claim succeeds == may_add_pipe(old @grades_line, old @pipe_lines, line)
+  claim if succeeds { @pipe_lines == old @pipe_lines + [line] }
+  claim if succeeds {
+    @grades_line is some(grades) and result == thresholds_in(grades)
+  }
+
+  claim @grades_line == old @grades_line and @code_lines == old @code_lines
+
   thresholds = @thresholds else fail Diagnostic(:no_grades, line.at)
   if @pipe_ids.has(line.id.value) { fail Diagnostic(:repeat, line.id.at) }
   if line.length.value == 0 { fail Diagnostic(:range, line.length.at) }
   @pipe_ids.add(line.id.value)
+  @pipe_lines = proof_only(@pipe_lines + [line])
   thresholds
 }
 
-pub fn Declarations.code(self, name: Str) -> Code? { try @codes.get(name) }
+pub fn Declarations.code(self, name: Str) -> Code? {
+  claim is_as_declared(result, line_declaring(@code_lines, name))
+
+  try @codes.get(name)
+}
