@@ -3,13 +3,18 @@
 import ./declarations { Declarations }
 import ./diagnostics { Diagnostic, Position }
 import ./scoring { Grade, Thresholds, Total, grade, run_score }
-import ./statements { ObservationLine, PipeLine }
-import ./survey { Fault, Observation, RunNumber, Survey, is_nothing_open, may_follow, open_start }
+import ./statements { CodeLine, ObservationLine, PipeLine }
+import ./survey { Fault, Observation, RunNumber, Survey }
+import ./written_pipe { WrittenPipe }
 
 pub data GradedPipe { id: Text, total: Total, grade: Grade }
 
 pub GradedPipe is Shown {
   fn text(self) -> Text { "{@id} total={@total} grade={@grade}" }
+}
+
+pub spec fn GradedPipe.is_right_for(self, pipe: WrittenPipe) -> Bool {
+  @id == pipe.id and @total == pipe.total() and @grade == pipe.grade()
 }
 
 pub type Block {
@@ -19,9 +24,34 @@ pub type Block {
   survey: Survey,
   latest_starts: Map<RunNumber, Position>,  // The MARK of each number's latest S, open or not.
   total: Total,
+  code_lines: ProofOnly<List<CodeLine>>,
+}
+  // R13: the running total is the sum over all of the block's observations.
+  claim @total == @written().total()
+
+// The lines that this block has accepted.
+pub spec fn Block.written(self) -> WrittenPipe {
+  WrittenPipe {
+    id: @id,
+    direction: @survey.direction,
+    length: @survey.length,
+    thresholds: @thresholds,
+    code_lines: @code_lines,
+    observations: @survey.accepted,
+  }
 }
 
-pub fn Block.new(line: PipeLine, thresholds: Thresholds) -> Block {
+pub fn Block.new(line: PipeLine, thresholds: Thresholds, declarations: Declarations) -> Block {
+  claim result.opened_at == line.at
+  claim result.written() == WrittenPipe {
+    id: line.id.value,
+    direction: line.direction,
+    length: line.length.value,
+    thresholds,
+    code_lines: declarations.code_lines,
+    observations: [],
+  }
+
   Block {
     opened_at: line.at,
     id: line.id.value,
@@ -29,28 +59,17 @@ pub fn Block.new(line: PipeLine, thresholds: Thresholds) -> Block {
     survey: Survey.new(line.direction, line.length.value),
     latest_starts: Map(),
     total: 0,
+    code_lines: declarations.code_lines,
   }
 }
 
 pub fn Block.observe(edit self, line: ObservationLine, declarations: Declarations) {
-  // P1 holds of the command's own path: only an unusable code adds a reason to refuse a line.
-  spec next = observation_in(line)
-  spec has_usable_code =
-    declarations.code(next.code) is some(declared) and (declared.can_run or line.mark is none)
-  claim succeeds
-    == (has_usable_code
-      and may_follow(@survey.direction, @survey.length, old @survey.accepted, next))
-  claim if succeeds { @survey.accepted == old @survey.accepted + [next] }
+  // A block is scored by one table of codes from start to end.
+  proved require declarations.code_lines == @written().code_lines
 
-  // R13: each point and each finished run is added once, at its own code's score.
-  claim if succeeds {
-    declarations.code(next.code) is some(declared) and match next.kind {
-      :point => @total == old @total + declared.score
-      :start(_) => @total == old @total
-      :finish(number) => open_start(old @survey.accepted, number) is some(start)
-        and @total == old @total + run_score(declared.score, start.distance, next.distance)
-    }
-  }
+  spec before = old @written()
+  claim succeeds == before.allows(line)
+  claim @written() == if succeeds { before.followed_by(line) } else { before }
 
   distance = line.distance.value
   @survey.check_distance(distance) catch fault { fail locate(fault, line) }
@@ -70,10 +89,9 @@ pub fn Block.observe(edit self, line: ObservationLine, declarations: Declaration
 }
 
 pub fn Block.close(self) -> GradedPipe {
-  claim succeeds == is_nothing_open(@survey.accepted)
-  claim if succeeds {
-    result.total == @total and result.grade == grade(@thresholds, @total)
-  }
+  // P1 and R13, on the command's own path.
+  claim succeeds == @written().is_paired()
+  claim if succeeds { result.is_right_for(@written()) }
 
   @survey.check_closed() catch _ { fail Diagnostic(:unclosed, @earliest_open_start()) }
   GradedPipe { id: @id, total: @total, grade: grade(@thresholds, @total) }

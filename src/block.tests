@@ -8,7 +8,8 @@ fn outcome(direction: Str, lines: [Str]) -> Text {
     declarations.add_code(parse_code(tokenize(line, 0)))
   }
 
-  var block = Block.new(parse_pipe(tokenize("pipe P {direction} 30", 0)), [5, 10, 20, 40])
+  var block =
+    Block.new(parse_pipe(tokenize("pipe P {direction} 30", 0)), [5, 10, 20, 40], declarations)
   for index, line in lines {
     block.observe(parse_observation(tokenize(line, index + 1)), declarations) catch diagnostic {
       return diagnostic.text()

@@ -22,6 +22,7 @@ pub type Checker {
   // that has no other error.
   diagnostics: List<Diagnostic>,
 }
+  claim if @place is :inside(open) { open.written().code_lines == @declarations.code_lines }
 
 pub fn Checker.new() -> Checker {
   Checker {
@@ -78,7 +79,8 @@ fn Checker.apply(edit self, statement: Statement?, line_tokens: [Token]) {
     }
     :pipe => {
       line = statements.parse_pipe(line_tokens)
-      @place = :inside(Block.new(line, @declarations.add_pipe(line)))
+      thresholds = @declarations.add_pipe(line)
+      @place = :inside(Block.new(line, thresholds, @declarations))
     }
     :observation => {
       :inside(open) = edit @place else fail Diagnostic(:misplaced, at)

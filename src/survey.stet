@@ -49,6 +49,14 @@ pub spec fn may_follow(
   is_in_range and is_in_order and is_paired
 }
 
+pub spec fn is_each_allowed(
+  direction: Direction,
+  length: Int,
+  observations: [Observation],
+) -> Bool {
+  every at, next in observations { may_follow(direction, length, observations[..at], next) }
+}
+
 pub spec fn is_nothing_open(observations: [Observation]) -> Bool {
   every number: RunNumber { open_start(observations, number) is none }
 }
@@ -58,13 +66,11 @@ pub spec fn unfinished_count(observations: [Observation], number: RunNumber) -> 
     - observations.count(observation => observation.kind == :finish(number))
 }
 
-// P1, for a whole list. The command makes the same calls as it reads a block, and each has its
-// own part of this claim.
+// P1, for a whole list. The command makes the same calls as it reads a block, and `Block.close` has
+// the same claim.
 pub fn check_pairs(direction: Direction, length: Distance, observations: [Observation]) {
   claim succeeds
-    == (is_nothing_open(observations) and every at, next in observations {
-      may_follow(direction, length, observations[..at], next)
-    })
+    == (is_each_allowed(direction, length, observations) and is_nothing_open(observations))
 
   // No run goes unscored or is scored twice: each number is finished as often as it's started.
   claim if succeeds {
@@ -90,6 +96,7 @@ pub type Survey {
   previous: Int?,
   open_runs: Map<RunNumber, Observation>,
 }
+  claim is_each_allowed(@direction, @length, @accepted)
   claim @previous == @accepted.last()?.distance
   claim every number: RunNumber { @open_runs.get(number) == open_start(@accepted, number) }
   claim every number: RunNumber {
