@@ -2,7 +2,9 @@
 // R11, and R13). Only claims use this, and it has to stay apart from the code that it judges.
 import ./declarations { line_declaring }
 import ./statements { CodeLine, ObservationLine }
-import ./survey { Direction, Observation, is_each_allowed, is_nothing_open, may_follow, open_start }
+import ./survey {
+  Direction, Observation, RunNumber, is_each_allowed, is_nothing_open, may_follow, open_start,
+}
 
 // A block's lines so far, with what was declared before it.
 pub spec data WrittenPipe {
@@ -55,3 +57,67 @@ pub spec fn WrittenPipe.total(self) -> Int {
 }
 
 pub spec fn WrittenPipe.grade(self) -> Int { 1 + @thresholds.count(least => least <= @total()) }
+
+// No defect goes unscored: each point and each finished run adds at least its code's score.
+pub proof fn each_defect_counts(pipe: WrittenPipe, line: ObservationLine) {
+  require pipe.allows(line), written_observation(line).kind is not :start(_)
+  require every code in pipe.code_lines { code.score.value >= 1 }
+  claim line_declaring(pipe.code_lines, line.name.value) is some(code)
+    and pipe.followed_by(line).total() >= pipe.total() + code.score.value
+}
+
+// Whether one pipe is the other as a camera would see it from the opposite manhole.
+pub spec fn WrittenPipe.is_mirror_of(self, other: WrittenPipe) -> Bool {
+  self == WrittenPipe { ..other, direction: @direction, observations: @observations }
+    and @direction != other.direction
+    and are_mirrored(@length, @observations, other.observations)
+}
+
+spec fn are_mirrored(length: Int, these: [Observation], those: [Observation]) -> Bool {
+  these.size == those.size
+    and every at in 0..these.size { is_mirrored(length, these[at], those[at]) }
+}
+
+spec fn is_mirrored(length: Int, this: Observation, that: Observation) -> Bool {
+  this.distance == length - that.distance and this.code == that.code and this.kind == that.kind
+}
+
+// P4
+pub proof fn mirror_is_graded_alike(pipe: WrittenPipe, mirror: WrittenPipe) {
+  require mirror.is_mirror_of(pipe)
+  claim mirror.is_paired() == pipe.is_paired()
+  claim mirror.total() == pipe.total() and mirror.grade() == pipe.grade()
+
+  (these, those) = (mirror.observations, pipe.observations)
+  prove every at in 0..these.size {
+    may_follow(mirror.direction, pipe.length, these[..at], these[at])
+        == may_follow(pipe.direction, pipe.length, those[..at], those[at])
+      and amount(pipe.code_lines, these[..at], these[at])
+        == amount(pipe.code_lines, those[..at], those[at])
+  } by {
+    prove are_mirrored(pipe.length, these[..at], those[..at])
+    if these[at].kind is :start(number) | :finish(number) {
+      open_starts_are_mirrored(pipe.length, these[..at], those[..at], number)
+    }
+  }
+
+  prove every number: RunNumber {
+    (open_start(these, number) is none) == (open_start(those, number) is none)
+  } by {
+    open_starts_are_mirrored(pipe.length, these, those, number)
+  }
+}
+
+proof fn open_starts_are_mirrored(
+  length: Int,
+  these: [Observation],
+  those: [Observation],
+  number: RunNumber,
+) {
+  require are_mirrored(length, these, those)
+
+  claim match open_start(those, number) {
+    some(that) => open_start(these, number) is some(this) and is_mirrored(length, this, that)
+    none => open_start(these, number) is none
+  }
+}
