@@ -4,7 +4,7 @@ import ./declarations { Declarations }
 import ./diagnostics { Diagnostic, Position }
 import ./scoring { Grade, Thresholds, Total, grade, run_score }
 import ./statements { CodeLine, ObservationLine, PipeLine }
-import ./survey { Fault, Observation, RunNumber, Survey }
+import ./survey { Fault, Observation, RunNumber, Survey, is_nothing_open }
 import ./written_pipe { WrittenPipe }
 
 pub data GradedPipe { id: Text, total: Total, grade: Grade }
@@ -28,6 +28,15 @@ pub type Block {
 }
   // R13: the running total is the sum over all of the block's observations.
   claim @total == @written().total()
+  claim every number: RunNumber {
+    if @survey.is_open(number) { @latest_starts.has(number) }
+  }
+
+// Whether each position that this block could report later is from its `pipe` line up to this one.
+pub spec fn Block.reaches_no_further(self, line_number: Int) -> Bool {
+  @opened_at.line <= line_number
+    and every _, start in @latest_starts { @opened_at.line <= start.line <= line_number }
+}
 
 // The lines that this block has accepted.
 pub spec fn Block.written(self) -> WrittenPipe {
@@ -82,7 +91,7 @@ pub fn Block.observe(edit self, line: ObservationLine, declarations: Declaration
     :point => @total += code.score
     :start(number) => @latest_starts[number] = mark_position(line)
     :finish(_) => {
-      start = started_at else panic("an accepted finish has a start")
+      start = started_at else never
       @total += run_score(code.score, start, distance)
     }
   }
@@ -98,8 +107,11 @@ pub fn Block.close(self) -> GradedPipe {
 }
 
 fn Block.earliest_open_start(self) -> Position {
+  proved require not is_nothing_open(@survey.accepted)
+  claim any _, start in @latest_starts { start == result }
+
   open_starts = @latest_starts.filter((number, _) => @survey.is_open(number)).values()
-  open_starts.min() else panic("each open run's start was recorded")
+  open_starts.min() else never
 }
 
 fn observation_in(line: ObservationLine) -> Observation {
@@ -108,6 +120,8 @@ fn observation_in(line: ObservationLine) -> Observation {
 }
 
 fn locate(fault: Fault, line: ObservationLine) -> Diagnostic {
+  proved require if fault is :already_open | :not_open { line.mark is not none }
+
   match fault {
     :range => Diagnostic(:range, line.distance.at)
     :order => Diagnostic(:order, line.distance.at)
@@ -119,5 +133,7 @@ fn locate(fault: Fault, line: ObservationLine) -> Diagnostic {
 }
 
 fn mark_position(line: ObservationLine) -> Position {
-  line.mark?.at else panic("only a line with a mark starts or finishes a run")
+  proved require line.mark is not none
+
+  line.mark?.at else never
 }

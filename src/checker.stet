@@ -17,12 +17,25 @@ pub type Checker {
   place: Place,
   declarations: Declarations,
   pipes: List<GradedPipe>,
-
-  // These are found in position order. `unended` and `unclosed` point back, but only into a block
-  // that has no other error.
   diagnostics: List<Diagnostic>,
 }
+  // Errors are found in position order. `unended` and `unclosed` point back, but only into a block
+  // that has no other error.
+  claim is_in_line_order(@diagnostics)
+  claim @line_number >= 0 and every error in @diagnostics { 1 <= error.at.line <= @line_number }
+  claim if @place is :inside(open) {
+    open.opened_at.line >= 1
+      and open.reaches_no_further(@line_number)
+      and every error in @diagnostics { error.at.line < open.opened_at.line }
+  }
   claim if @place is :inside(open) { open.written().code_lines == @declarations.code_lines }
+
+// No line has two errors, so this is position order too.
+pub spec fn is_in_line_order(errors: [Diagnostic]) -> Bool {
+  every later in 0..errors.size, earlier in 0..later {
+    errors[earlier].at.line < errors[later].at.line
+  }
+}
 
 pub fn Checker.new() -> Checker {
   Checker {
@@ -36,14 +49,17 @@ pub fn Checker.new() -> Checker {
 
 // The line comes without its LF.
 pub fn Checker.add_line(edit self, line: [u8]) {
+  // No later line takes an error back.
+  claim (old @diagnostics).is_prefix_of(@diagnostics)
+
   @line_number += 1
   line_tokens = tokenize(line, @line_number)
   first = line_tokens.first() else return
   statement = Statement.picked_by(first)
-  if statement == :pipe { @abandon_block() }
+  if statement == :pipe { @place.abandon_block(edit @diagnostics) }
 
   if @place is not :skipping {
-    @apply(statement, line_tokens) catch diagnostic {
+    @place.apply(statement, line_tokens, edit @declarations, edit @pipes) catch diagnostic {
       @diagnostics.push(diagnostic)
       if statement == :pipe or @place is :inside(_) { @place = :skipping }
     }
@@ -54,42 +70,77 @@ pub fn Checker.add_line(edit self, line: [u8]) {
 }
 
 pub fn Checker.finish(take self) -> Report {
-  @abandon_block()
+  // P5: one error withholds every grade, and a rejected log always says why.
+  claim match result {
+    :graded(_) => (old @diagnostics).is_empty()
+    :rejected(errors) =>
+      errors.size > 0 and (old @diagnostics).is_prefix_of(errors) and is_in_line_order(errors)
+  }
+
+  @place.abandon_block(edit @diagnostics)
   if @diagnostics.is_empty() { :graded(@pipes) } else { :rejected(@diagnostics) }
 }
 
 // Leaves the current block, if there is one, without its `end`.
-fn Checker.abandon_block(edit self) {
-  if @place is :inside(open) { @diagnostics.push(Diagnostic(:unended, open.opened_at)) }
-  @place = :outside
+fn Place.abandon_block(edit self, edit diagnostics: List<Diagnostic>) {
+  if self is :inside(open) { diagnostics.push(Diagnostic(:unended, open.opened_at)) }
+  self = :outside
 }
 
-fn Checker.apply(edit self, statement: Statement?, line_tokens: [Token]) {
+fn Place.apply(
+  edit self,
+  statement: Statement?,
+  line_tokens: [Token],
+  edit declarations: Declarations,
+  edit pipes: List<GradedPipe>,
+) {
   require line_tokens.size > 0
+  proved require if self is :inside(open) { open.written().code_lines == declarations.code_lines }
+  spec line_number = line_tokens[0].at.line
+  proved require every token in line_tokens { token.at.line == line_number }
+  proved require if self is :inside(open) { open.reaches_no_further(line_number - 1) }
+
+  // An error is on its own line, except that `unclosed` points back into its block.
+  claim if fails Diagnostic(error) {
+    error.at.line == line_number
+      or (statement == :end
+        and old self is :inside(open)
+        and open.opened_at.line <= error.at.line < line_number)
+  }
+
+  claim if self is :inside(open) {
+    open.written().code_lines == declarations.code_lines
+      and open.reaches_no_further(line_number)
+      and if succeeds and statement == :pipe {
+        open.opened_at.line == line_number
+      } else {
+        old self is :inside(before) and open.opened_at == before.opened_at
+      }
+  }
 
   at = line_tokens[0].at
   match statement else fail Diagnostic(:unknown_word, at) {
     :grades => {
-      if @place is :inside(_) { fail Diagnostic(:misplaced, at) }
-      @declarations.add_grades(statements.parse_grades(line_tokens))
+      if self is :inside(_) { fail Diagnostic(:misplaced, at) }
+      declarations.add_grades(statements.parse_grades(line_tokens))
     }
     :code => {
-      if @place is :inside(_) { fail Diagnostic(:misplaced, at) }
-      @declarations.add_code(statements.parse_code(line_tokens))
+      if self is :inside(_) { fail Diagnostic(:misplaced, at) }
+      declarations.add_code(statements.parse_code(line_tokens))
     }
     :pipe => {
       line = statements.parse_pipe(line_tokens)
-      thresholds = @declarations.add_pipe(line)
-      @place = :inside(Block.new(line, thresholds, @declarations))
+      thresholds = declarations.add_pipe(line)
+      self = :inside(Block.new(line, thresholds, declarations))
     }
     :observation => {
-      :inside(open) = edit @place else fail Diagnostic(:misplaced, at)
-      open.observe(statements.parse_observation(line_tokens), @declarations)
+      :inside(open) = edit self else fail Diagnostic(:misplaced, at)
+      open.observe(statements.parse_observation(line_tokens), declarations)
     }
     :end => {
-      :inside(open) = @place else fail Diagnostic(:misplaced, at)
+      :inside(open) = self else fail Diagnostic(:misplaced, at)
       statements.parse_end(line_tokens)
-      @pipes.push(open.close())
+      pipes.push(open.close())
     }
   }
 }
