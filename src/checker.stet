@@ -5,9 +5,23 @@ import ./declarations { Declarations }
 import ./diagnostics { Diagnostic }
 import ./statements { Statement }
 import ./tokens { Token, tokenize }
+import ./written_log { Entry, WrittenLog, entry_in, pipes_in, written_log }
+import ./written_pipe { WrittenPipe }
 
 // P5: there's no way to report both.
 pub type Report = graded(List<GradedPipe>) | rejected(List<Diagnostic>)
+
+// A valid log gets each pipe's own total and grade, in file order, and any other gets only errors.
+pub spec fn Report.is_right_for(self, entries: [Entry]) -> Bool {
+  match self {
+    :graded(pipes) => pipes_in(entries) is some(written) and are_right_for(pipes, written)
+    :rejected(errors) => pipes_in(entries) is none and errors.size > 0 and is_in_line_order(errors)
+  }
+}
+
+spec fn are_right_for(pipes: [GradedPipe], written: [WrittenPipe]) -> Bool {
+  pipes.size == written.size and every at, pipe in pipes { pipe.is_right_for(written[at]) }
+}
 
 // `skipping` is the rest of a block that has had its one error.
 type Place = outside | inside(Block) | skipping
@@ -18,17 +32,41 @@ pub type Checker {
   declarations: Declarations,
   pipes: List<GradedPipe>,
   diagnostics: List<Diagnostic>,
+  pub readonly entries: ProofOnly<List<Entry>>,  // What each line so far says.
 }
+  claim @line_number == @entries.size
+
+  // There's an error exactly when a line has broken a rule. Until then, nothing is lost or added.
+  claim @diagnostics.is_empty() == (written_log(@entries) is not none)
+  claim if written_log(@entries) is some(log) { stands_for(log, @place, @declarations, @pipes) }
+
   // Errors are found in position order. `unended` and `unclosed` point back, but only into a block
   // that has no other error.
   claim is_in_line_order(@diagnostics)
-  claim @line_number >= 0 and every error in @diagnostics { 1 <= error.at.line <= @line_number }
+  claim every error in @diagnostics { 1 <= error.at.line <= @line_number }
   claim if @place is :inside(open) {
     open.opened_at.line >= 1
       and open.reaches_no_further(@line_number)
       and every error in @diagnostics { error.at.line < open.opened_at.line }
   }
   claim if @place is :inside(open) { open.written().code_lines == @declarations.code_lines }
+
+spec fn stands_for(
+  log: WrittenLog,
+  place: Place,
+  declarations: Declarations,
+  pipes: [GradedPipe],
+) -> Bool {
+  log.grades_line == declarations.grades_line
+    and log.code_lines == declarations.code_lines
+    and log.pipe_lines == declarations.pipe_lines
+    and are_right_for(pipes, log.ended)
+    and match place {
+      :outside => log.open is none
+      :inside(open) => log.open == open.written()
+      :skipping => false
+    }
+}
 
 // No line has two errors, so this is position order too.
 pub spec fn is_in_line_order(errors: [Diagnostic]) -> Bool {
@@ -38,22 +76,28 @@ pub spec fn is_in_line_order(errors: [Diagnostic]) -> Bool {
 }
 
 pub fn Checker.new() -> Checker {
+  claim result.entries == []
+
   Checker {
     line_number: 0,
     place: :outside,
     declarations: Declarations.new(),
     pipes: [],
     diagnostics: [],
+    entries: proof_only([]),
   }
 }
 
 // The line comes without its LF.
 pub fn Checker.add_line(edit self, line: [u8]) {
+  claim @entries == old @entries + [entry_in(tokenize(line, @entries.size))]
+
   // No later line takes an error back.
   claim (old @diagnostics).is_prefix_of(@diagnostics)
 
   @line_number += 1
   line_tokens = tokenize(line, @line_number)
+  @entries = proof_only(@entries + [entry_in(line_tokens)])
   first = line_tokens.first() else return
   statement = Statement.picked_by(first)
   if statement == :pipe { @place.abandon_block(edit @diagnostics) }
@@ -70,6 +114,8 @@ pub fn Checker.add_line(edit self, line: [u8]) {
 }
 
 pub fn Checker.finish(take self) -> Report {
+  claim result.is_right_for(old @entries)
+
   // P5: one error withholds every grade, and a rejected log always says why.
   claim match result {
     :graded(_) => (old @diagnostics).is_empty()

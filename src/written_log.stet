@@ -1,0 +1,116 @@
+// What the spec says of a whole log: when it's valid, and which pipes it has. Only claims use this,
+// and it has to stay apart from the code that it judges.
+import ./declarations { may_add_code, may_add_grades, may_add_pipe, thresholds_in }
+import ./statements { CodeLine, GradesLine, ObservationLine, PipeLine, Statement }
+import ./survey { Observation }
+import ./tokens { Token }
+import ./written_pipe { WrittenPipe, written_observation }
+
+// What one line says. It's `wrong` if it breaks R1 or R4.
+pub spec type Entry =
+  | blank
+  | grades(GradesLine)
+  | code(CodeLine)
+  | pipe(PipeLine)
+  | observation(ObservationLine)
+  | end
+  | wrong
+
+pub spec fn entry_in(tokens: [Token]) -> Entry {
+  first = tokens.first() else return :blank
+  statement = Statement.picked_by(first) else return :wrong
+  match statement {
+    :grades => if statements.parse_grades(tokens) returns line { :grades(line) } else { :wrong }
+    :code => if statements.parse_code(tokens) returns line { :code(line) } else { :wrong }
+    :pipe => if statements.parse_pipe(tokens) returns line { :pipe(line) } else { :wrong }
+    :observation => if statements.parse_observation(tokens) returns line {
+      :observation(line)
+    } else {
+      :wrong
+    }
+    :end => if statements.parse_end(tokens) succeeds { :end } else { :wrong }
+  }
+}
+
+// Some lines that break no rule so far.
+pub spec data WrittenLog {
+  grades_line: GradesLine? = none,
+  code_lines: [CodeLine] = [],
+  pipe_lines: [PipeLine] = [],
+  ended: [WrittenPipe] = [],
+  open: WrittenPipe? = none,
+}
+
+// This is none if the line breaks a rule.
+pub spec fn WrittenLog.followed_by(self, entry: Entry) -> WrittenLog? {
+  if entry is :blank { return self }
+  if @open is some(pipe) {
+    return match entry {
+      :observation(line) if pipe.allows(line) => WrittenLog { ..self, open: pipe.followed_by(line) }
+      :end if pipe.is_paired() => WrittenLog { ..self, ended: @ended + [pipe], open: none }
+      else => none
+    }
+  }
+
+  match entry {
+    :grades(line) if may_add_grades(@grades_line, line) => WrittenLog { ..self, grades_line: line }
+    :code(line) if may_add_code(@code_lines, line) => WrittenLog {
+      ..self,
+      code_lines: @code_lines + [line],
+    }
+    :pipe(line) if may_add_pipe(@grades_line, @pipe_lines, line) => {
+      pipe = WrittenPipe {
+        id: line.id.value,
+        direction: line.direction,
+        length: line.length.value,
+        thresholds: thresholds_in(try @grades_line),
+        code_lines: @code_lines,
+        observations: [],
+      }
+
+      WrittenLog { ..self, pipe_lines: @pipe_lines + [line], open: pipe }
+    }
+    else => none
+  }
+}
+
+pub spec fn written_log(entries: [Entry]) -> WrittenLog? {
+  last = entries.last() else return WrittenLog {}
+  (try written_log(entries[..entries.size - 1])).followed_by(last)
+}
+
+// A whole log's pipes, in file order, or none if it isn't valid.
+pub spec fn pipes_in(entries: [Entry]) -> [WrittenPipe]? {
+  log = try written_log(entries)
+  if log.open is none { log.ended } else { none }
+}
+
+// No pipe and no observation of a valid log is left out, or counted twice.
+pub proof fn nothing_is_left_out(entries: [Entry]) {
+  claim if pipes_in(entries) is some(pipes) {
+    pipes.map(pipe => pipe.id) == entries.flat_map(entry => ids_in(entry))
+      and pipes.flat_map(pipe => pipe.observations)
+        == entries.flat_map(entry => observations_in(entry))
+  }
+
+  nothing_is_left_out_so_far(entries)
+}
+
+spec fn ids_in(entry: Entry) -> [Text] {
+  if entry is :pipe(line) { [line.id.value] } else { [] }
+}
+
+spec fn observations_in(entry: Entry) -> [Observation] {
+  if entry is :observation(line) { [written_observation(line)] } else { [] }
+}
+
+proof fn nothing_is_left_out_so_far(entries: [Entry]) {
+  claim if written_log(entries) is some(log) {
+    pipes = if log.open is some(pipe) { log.ended + [pipe] } else { log.ended }
+    pipes.map(pipe => pipe.id) == entries.flat_map(entry => ids_in(entry))
+      and pipes.flat_map(pipe => pipe.observations)
+        == entries.flat_map(entry => observations_in(entry))
+  }
+
+  if entries.size > 0 { nothing_is_left_out_so_far(entries[..entries.size - 1]) }
+}
