@@ -7,15 +7,47 @@ import io
 import ./checker { Checker, Report }
 
 fn check_log(path: Path?) -> Report {
+  // Each line that's read is checked once, in turn, and the report waits for the end of the input.
+  claim before io.Reader.read_until(_, delimiter, _) {
+    delimiter == '\n' and Checker.add_line.calls.size == io.Reader.read_until.calls.size
+  }
+
+  claim before Checker.add_line(_, line) {
+    last io.Reader.read_until returned some(text) and text == line
+  }
+
+  claim before Checker.finish(log) {
+    (last io.Reader.read_until returned none)
+      and log.entries.size == io.Reader.read_until.calls.size - 1
+  }
+
+  claim if succeeds { last Checker.finish returned report and report == result }
+
   var reader = io.reader_or_stdin(path), log = Checker.new()
 
   // `each_line` would drop a byte-order mark, which the notation doesn't allow.
-  while reader.read_until('\n') is some(line) { log.add_line(line) }
+  while reader.read_until('\n') is some(line) {
+    invariant log.entries.size == io.Reader.read_until.calls.size
+    invariant log.entries.size == Checker.add_line.calls.size
+
+    log.add_line(line)
+  }
 
   log.finish()
 }
 
+spec fn listing(report: Report) -> [u8] {
+  match report {
+    :graded(pipes) =>
+      pipes.flat_map(pipe => "{pipe.id} total={pipe.total} grade={pipe.grade}\n".bytes)
+    :rejected(errors) =>
+      errors.flat_map(error => "{error.at.line}:{error.at.column}: {error.problem.word}\n".bytes)
+  }
+}
+
 fn print_report(report: Report) {
+  claim if succeeds { io.printed() == listing(report) }
+
   io.with_stdout(add => match report {
     :graded(pipes) => for pipe in pipes { add("{pipe}\n") }
     :rejected(diagnostics) => for diagnostic in diagnostics { add("{diagnostic}\n") }
@@ -28,6 +60,18 @@ fn exit_with(code: u8, word: Str) -> u8 {
 }
 
 fn main() -> u8 {
+  // P5: the output is the whole report and nothing else, and the exit code says which kind it is.
+  claim if result <= 1 {
+    last check_log returned report
+      and io.printed() == listing(report)
+      and (result == 0) == (report is :graded(_))
+  }
+
+  claim if result == 2 { io.printed() == "" }
+
+  // No file is ever changed.
+  claim never uses files except [files.read]
+
   [argument] = Env.args() else return exit_with(2, "usage")
   path: Path? = if argument == "-" { none } else { "{argument}" }
   report = check_log(path) catch _ { return exit_with(2, "unreadable") }
