@@ -77,7 +77,7 @@ test "runs and distances don't carry over to the next block" {
 
 fn outcome_checked_by_model(lines: [Text]) -> Text {
   actual = outcome(lines.map(line => line[..]))
-  expect actual == model.expected_output(lines).join(", ")
+  expect actual == model.expected_output(lines.join("\n")).lines.join(", ")
   actual
 }
 

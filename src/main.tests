@@ -1,5 +1,8 @@
 // These tests run the real main on a simulated machine.
+import system { FakeEnv, FakeStdin, FakeStdout }
+import unix { FakeStderr }
 import server/scenarios { CommandResult, read_file, run_command, write_file }
+import ./model
 import ./sample_logs { Damage, SamplePipe, damaged, valid_lines }
 
 fn with_tool(scene: fn()) { scenarios.run(main, autostart: false, scene) }
@@ -99,8 +102,16 @@ fn diagnostic_position(line: Str) -> (Int, Int)? {
   (try line_number.parse_digits(10), try column.parse_digits(10))
 }
 
+fn result_by_model(input: [u8]) -> CommandResult {
+  expected = model.expected_output(input)
+  stdout = expected.lines.map(line => "{line}\n").join("")
+  if expected.is_rejected { rejected(stdout) } else { CommandResult { stdout } }
+}
+
 fn expect_grades_or_diagnostics(input: [u8]) {
   outcome = run_command("-", input)
+  expect outcome == result_by_model(input)
+
   lines = outcome.stdout.lines()
   if outcome.exit_code == 0 {
     expect outcome.stderr == "" and lines.all(line => is_grade_line(line))
@@ -123,4 +134,53 @@ test "P5: so does a damaged log" (
   var input = damaged(valid_lines(pipes), damages).join("\n").into_bytes()
   for (position, byte) in stray_bytes { input.insert(position % (input.size + 1), byte) }
   with_tool(() => expect_grades_or_diagnostics(input))
+}
+
+test "matches the model with an awkward byte at each place in a log" with scenarios {
+  log = "grades 1 2 3 4\r\ncode D 2 run #c\npipe A up 9\n5.1 D S1\n0 D F1\nend"
+  with_tool(() => {
+    for position in 0..=log.size {
+      for byte in [u8('\n'), '\r', '\t', '#', '.', '0', 0, 0xff] {
+        expect_grades_or_diagnostics(concat([log.bytes[..position], [byte], log.bytes[position..]]))
+      }
+    }
+  })
+}
+
+test "a log gives the same result however it's split between reads" {
+  log = "{header}pipe A1 down 30\r\n1.5 CR\r\n2 DE S1\n5.01 DE F1\nend".into_bytes()
+  split = each(1..log.size)
+  var input = FakeStdin.new(log[..split])
+  input.after(1s, log[split..])
+  report = with Stdin = edit input { check_log(none) }
+  expect report is :graded([pipe]) and pipe.text() == "A1 total=11 grade=3"
+}
+
+// Gives its bytes one at a time, and then fails.
+shared type BrokenStdin { unread: List<u8> }
+
+BrokenStdin is Stdin {
+  fn read(edit self, _max_bytes: Int) -> Stdin.read {
+    if @unread.is_empty() { :failed(:denied) } else { :ok([@unread.remove(0)]) }
+  }
+
+  fn read_into(edit self, edit into: [u8]) -> Stdin.read_into {
+    if @unread.is_empty() { return :failed(:denied) }
+    into[0] = @unread.remove(0)
+    :ok(1)
+  }
+
+  fn open_file(self) -> Stdin.open_file { :stream }
+  fn stat_file(self) -> Stdin.stat_file { :stream }
+}
+
+test "a read that fails partway prints no grades and no errors"
+    with Env = FakeEnv.new(),
+      Stdin = BrokenStdin { unread: [] },
+      Stdout, Console = FakeStdout.new(),
+      Stderr = FakeStderr {} {
+  Env.arguments = ["-"]
+  Stdin.unread = concat([header, "pipe A up 1\nend\n", each("", "x\n", "pipe B")])
+  expect main() == 2
+  expect Stdin.unread.is_empty() and Stdout.out == "" and Stderr.bytes == "unreadable\n"
 }

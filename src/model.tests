@@ -5,9 +5,9 @@ data Word { text: Text, column: Int }
 data Line { number: Int, words: List<Word> }
 data Mistake { message: Text }
 
-fn split_line(number: Int, raw: Str) -> Line {
+fn split_line(number: Int, raw: [u8]) -> Line {
   var words = List<Word>(), is_in_word = false
-  for index, byte in raw.bytes {
+  for index, byte in raw {
     if byte == '#' or (byte == '\r' and index == raw.size - 1) { break }
     is_blank = byte == ' ' or byte == '\t'
     if not is_blank {
@@ -156,10 +156,11 @@ fn Earlier.grade_block(self, block: [Line]) -> Text {
   fail pipe.mistake(0, "unended")
 }
 
-// Returns the lines of standard output.
-pub fn expected_output(log: [Text]) -> List<Text> {
+pub data Output { lines: List<Text>, is_rejected: Bool }
+
+pub fn expected_output(log: [u8]) -> Output {
   var lines = List<Line>()
-  for index, raw in log { lines.push(split_line(index + 1, raw)) }
+  for index, raw in log.split('\n').list() { lines.push(split_line(index + 1, raw)) }
   lines.retain(line => line.words.size > 0)
 
   var earlier = Earlier {}, grades = List<Text>(), errors = List<Text>(), from = 0
@@ -182,5 +183,5 @@ pub fn expected_output(log: [Text]) -> List<Text> {
     from = to
   }
 
-  if errors.size > 0 { errors } else { grades }
+  Output { lines: if errors.size > 0 { errors } else { grades }, is_rejected: errors.size > 0 }
 }

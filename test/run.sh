@@ -56,3 +56,14 @@ if [ -w /dev/full ]; then
   [ "$code" = 3 ] || { echo "a full disk: exit code $code, not 3"; exit 1; }
   grep -qx unwritable err
 fi
+
+# A closed pipe ends it quietly. The output is too long for the pipe to hold.
+yes x | head -n 200000 > many.txt
+{
+  code=0
+  "$PROGRAM" many.txt 2> err || code=$?
+  echo "$code" > code
+} | head -n 1 > out
+echo '1:1: unknown-word' | diff - out
+diff /dev/null err
+echo 141 | diff - code
