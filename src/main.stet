@@ -28,7 +28,6 @@ fn check_log(path: Path?) -> Report {
   // `each_line` would drop a byte-order mark, which the notation doesn't allow.
   while reader.read_until('\n') is some(line) {
     invariant log.entries.size == io.Reader.read_until.calls.size
-    invariant log.entries.size == Checker.add_line.calls.size
 
     log.add_line(line)
   }

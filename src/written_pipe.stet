@@ -95,16 +95,9 @@ pub proof fn mirror_is_graded_alike(pipe: WrittenPipe, mirror: WrittenPipe) {
       and amount(pipe.code_lines, these[..at], these[at])
         == amount(pipe.code_lines, those[..at], those[at])
   } by {
-    prove are_mirrored(pipe.length, these[..at], those[..at])
     if these[at].kind is :start(number) | :finish(number) {
       open_starts_are_mirrored(pipe.length, these[..at], those[..at], number)
     }
-  }
-
-  prove every number: RunNumber {
-    (open_start(these, number) is none) == (open_start(those, number) is none)
-  } by {
-    open_starts_are_mirrored(pipe.length, these, those, number)
   }
 }
 
