@@ -8,7 +8,13 @@ const max_tokens = 6
 
 pub data Token { bytes: [u8], at: Position } where at.column <= Int.max_value() - bytes.size
 
-pub fn Token.just_after(self) -> Position { Position { ..@at, column: @at.column + @bytes.size } }
+pub fn Token.just_after(self) -> Position {
+  // R4: `missing` points one column past a token's last byte.
+  spec last_column = @at.column + @bytes.size - 1
+  claim result.line == @at.line and result.column == last_column + 1
+
+  Position { ..@at, column: @at.column + @bytes.size }
+}
 
 // What's left of a line without its final CR and its comment.
 spec fn content_of(line: [u8]) -> [u8] {
