@@ -22,6 +22,7 @@ fn check_log(path: Path?) -> Report {
   }
 
   claim if succeeds { last Checker.finish returned report and report == result }
+  claim if fails { io.reader_or_stdin failed or io.Reader.read_until failed }
 
   var reader = io.reader_or_stdin(path), log = Checker.new()
 
@@ -67,6 +68,13 @@ fn main() -> u8 {
   }
 
   claim if result == 2 { io.printed() == "" }
+
+  // It only gives up for the wrong number of arguments, or if reading or writing fails.
+  claim if result >= 2 {
+    (last Env.args returned arguments and arguments.size != 1)
+      or check_log failed
+      or print_report failed
+  }
 
   // No file is ever changed.
   claim never uses files except [files.read]
