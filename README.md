@@ -25,28 +25,46 @@ and 3 if its output can't be written. It reads a line at a time, so its memory g
 line and the number of codes, pipes and errors, but not with the size of a block.
 
 ## Proved
-- **P1** (src/survey.stet). A list of observations is accepted exactly when its distances are in
-  range and in order, and its runs pair up. Each number is then finished as often as it's started.
-  The command doesn't build that list: it takes the same steps a line at a time, and the same
-  conditions are proved of those steps (src/block.stet).
+The proofs follow a log from the bytes of each line to what's printed. They assume Stet's library,
+and that memory doesn't run out.
+
+- **A log is graded exactly when it's valid** (src/checker.stet). Each pipe then gets its own ID,
+  total and grade, in file order, and no pipe or observation is left out. src/written_log.stet and
+  src/written_pipe.stet say what's valid and what the totals are, so read those beside SPEC.md.
+- **P5.** Any other log gets at least one error and no grades. Errors come in position order, with
+  at most one for a line, and no later line takes one back (src/checker.stet).
+- **The command** checks each line that it reads, once and in turn, up to the end of the input. If
+  it exits with 0 or 1, it has printed just the grades or just the errors, and 0 means grades. It
+  gives another code only for the wrong number of arguments or a failed read or write, prints
+  nothing to standard output if that's 2, and writes no file (src/main.stet).
+- **Reading a line.** Tokens are found whole and at their own columns (src/tokens.stet). Each shape
+  is accepted exactly as the spec gives it, and metres become the right centimetres, so `5.1` is 510
+  and `5.01` is 501 (src/shapes.stet). The first token picks the statement by R1, and its parser
+  gives just R4's error, or else just what the tokens say (src/statements.stet).
+- **Declarations** are accepted exactly by R6 to R8. An accepted line is stored as written, and
+  changes no earlier code or threshold. A refused one declares nothing (src/declarations.stet).
+- **P1.** Observations are accepted exactly when their distances are in range and in order, and their
+  runs pair up. That holds of a list (src/survey.stet), and of a block as the command reads it
+  (src/block.stet).
 - **P2** (src/scoring.stet). A grade is 1 plus the number of thresholds that the total reaches, so a
   higher total never gets a lower grade.
-- **P3** (src/scoring.stet). A run scores its code's score for each metre that it has begun,
-  whichever end is its start.
-- Each accepted point or finish adds just its own score to its block's total, and a start adds
-  nothing. Reading the line and looking up its code are only tested.
-- A refused `grades`, `code` or `pipe` line declares nothing.
-- No index or arithmetic in the program's own code can fail, apart from a running count or total
-  overflowing. Lines are counted in 64 bits, and totals in 128.
+- **P3 and R13.** A run scores its code's score for each metre that it has begun, whichever end is
+  its start (src/scoring.stet). A block's total is the sum over all of its points and runs
+  (src/block.stet), and each adds at least its code's score (src/written_pipe.stet).
+- **P4** (src/written_pipe.stet). Mirroring a pipe's observations changes neither its total, nor its
+  grade, nor whether it meets P1.
+- Nothing in the program's own code can panic, apart from a running count or total overflowing.
+  Lines are counted in 64 bits, and totals in 128.
 
 ## Only tested
-- Reading tokens and numbers, which error is reported and where, skipping after an error, and the
-  output. These have examples, and are compared with a separate plain model of the spec
-  (src/model.tests) on generated logs and on thousands of single slips in one log.
-- **P4** and **P5**, on generated logs and bytes (src/main.tests).
-- Exit codes, odd paths and very large logs, on the built program (test/).
+- Which errors a rejected log gets: their words and exact positions, beyond what the parsers give
+  for R4, and which lines R12 skips. These have examples, and are compared with a separate plain
+  model of the spec (src/model.tests) on generated logs and on thousands of single slips in one log.
+- That the argument names the input, and that the input is split into lines at each LF. The whole
+  command is compared with the model on generated and awkward bytes (src/main.tests).
+- The words on standard error, and which failure gets 2, 3 or 141 (src/main.tests and test/run.sh).
+- Odd paths and very large logs, on the built program (test/). Memory is only measured by hand.
 
 ## Checked at run time
-- The program can read only the file that its argument names, and can write none (package.stet).
-- src/block.stet stops with a panic if it has lost track of a run's start or mark, which only a bug
-  could cause.
+- The program can read only the file that its argument names (package.stet).
+- An overflow of the line count or of a total would stop it with a panic, and not give a wrong answer.
