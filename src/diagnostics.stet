@@ -27,7 +27,12 @@ pub table Problem | word: Str {
 
 pub data Diagnostic { problem: Problem, at: Position }
 
-pub fn Diagnostic.new(problem: Problem, at: Position) -> Diagnostic { Diagnostic { problem, at } }
+pub fn Diagnostic.new(problem: Problem, at: Position) -> Diagnostic {
+  // R4's claims build their errors with this too, so they couldn't see a slip here.
+  claim result.problem == problem and result.at == at
+
+  Diagnostic { problem, at }
+}
 
 pub Diagnostic is Shown {
   fn text(self) -> Text { "{@at.line}:{@at.column}: {@problem.word}" }
