@@ -97,9 +97,16 @@ pub proof fn trailing_zero_is_ignored(token: [u8]) {
 }
 
 pub fn mark(token: [u8]) -> Kind? {
-  claim every run: RunNumber { (result == :start(run)) == (token == ['S'] + decimal(run)) }
-  claim every run: RunNumber { (result == :finish(run)) == (token == ['F'] + decimal(run)) }
-  claim result != :point
+  // These give the spec's own range, since RunNumber is part of the code that they judge.
+  claim every run in 1..=99 {
+    (result is some(:start(found)) and found == run) == (token == ['S'] + decimal(run))
+  }
+
+  claim every run in 1..=99 {
+    (result is some(:finish(found)) and found == run) == (token == ['F'] + decimal(run))
+  }
+
+  claim if result is some(kind) { kind is :start(1..=99) | :finish(1..=99) }
 
   if token.strip_prefix("S") is some(rest) { return :start(try run_number(rest)) }
   if token.strip_prefix("F") is some(rest) { return :finish(try run_number(rest)) }
