@@ -4,6 +4,7 @@
 must only panic explicitly
 
 import io
+import system
 import ./checker { Checker, Report }
 
 fn check_log(path: Path?) -> Report {
@@ -23,6 +24,9 @@ fn check_log(path: Path?) -> Report {
 
   claim if succeeds { last Checker.finish returned report and report == result }
   claim if fails { io.reader_or_stdin failed or io.Reader.read_until failed }
+
+  // No line is refused for its length.
+  claim before io.Reader.read_until(_, _, max_bytes) { max_bytes == system.no_limit }
 
   var reader = io.reader_or_stdin(path), log = Checker.new()
 
@@ -47,6 +51,7 @@ spec fn listing(report: Report) -> [u8] {
 
 fn print_report(report: Report) {
   claim if succeeds { io.printed() == listing(report) }
+  claim if fails { Stdout.flush returned :failed(_) }
 
   io.with_stdout(add => match report {
     :graded(pipes) => for pipe in pipes { add("{pipe}\n") }
