@@ -64,6 +64,8 @@ fn exit_with(code: u8, word: Str) -> u8 {
   code
 }
 
+fn path_named(argument: Setting) -> Path { "{argument}" }
+
 fn main() -> u8 {
   // P5: the output is the whole report and nothing else, and the exit code says which kind it is.
   claim if result <= 1 {
@@ -81,11 +83,19 @@ fn main() -> u8 {
       or print_report failed
   }
 
+  // It only opens the log that its one argument names.
+  claim before io.reader_or_stdin(opened) {
+    last Env.args returned arguments and arguments is [named] and match opened {
+      some(file) => named != "-" and file == path_named(named)
+      none => named == "-"
+    }
+  }
+
   // No file is ever changed.
   claim never uses files except [files.read]
 
   [argument] = Env.args() else return exit_with(2, "usage")
-  path: Path? = if argument == "-" { none } else { "{argument}" }
+  path: Path? = if argument == "-" { none } else { path_named(argument) }
   report = check_log(path) catch _ { return exit_with(2, "unreadable") }
   print_report(report) catch _ { return exit_with(3, "unwritable") }
   match report {
