@@ -5,6 +5,8 @@
   `repeat`" could leave it to `range`. R5 runs the checks in the order given, so here it's `repeat`.
 - **R11: are open runs reported at an `end` that has extra tokens?** Here that line gives only
   `surplus`, and closes the block.
+- **Should a file that grows while it's being checked be `unreadable`?** Here it's checked as far as
+  it reached when it was opened, with no warning. One that's found to have shrunk is `unreadable`.
 
 ## Rules that must always hold
 1. A pipe is graded exactly when its distances are in range and in order, and its runs pair up (P1).

@@ -33,10 +33,11 @@ and that memory doesn't run out.
   src/written_pipe.stet say what's valid and what the totals are, so read those beside SPEC.md.
 - **P5.** Any other log gets at least one error and no grades. Errors come in position order, with
   at most one for a line, and no later line takes one back (src/checker.stet).
-- **The command** checks each line that it reads, once and in turn, up to the end of the input. If
-  it exits with 0 or 1, it has printed just the grades or just the errors, and 0 means grades. It
-  gives another code only for the wrong number of arguments or a failed read or write, prints
-  nothing to standard output if that's 2, and writes no file (src/main.stet).
+- **The command** opens a log only if it has exactly one argument, and takes standard input just
+  when that's `-`. It checks each line that it reads, however long, once and in turn, up to the end
+  of the input. If it exits with 0 or 1, it has printed just the grades or just the errors, and 0
+  means grades. It gives another code only for the wrong number of arguments or a failed read or
+  write, prints nothing to standard output if that's 2, and writes no file (src/main.stet).
 - **Reading a line.** Its first six tokens, which are all that can matter, are found whole and at
   their own columns (src/tokens.stet). Each shape is accepted exactly as the spec gives it, and
   metres become the right centimetres, so `5.1` is 510 and `5.01` is 501 (src/shapes.stet). The first
@@ -61,8 +62,9 @@ and that memory doesn't run out.
 - Which errors a rejected log gets: their words and exact positions, beyond what the parsers give
   for R4, and which lines R12 skips. These have examples, and are compared with a separate plain
   model of the spec (src/model.tests) on generated logs and on thousands of single slips in one log.
-- That the argument names the input, and that the input is split into lines at each LF. The whole
-  command is compared with the model on generated and awkward bytes (src/main.tests).
+- That the argument becomes the right path, and that the lines read are the whole input, split at
+  each LF. The whole command is compared with the model on generated and awkward bytes
+  (src/main.tests).
 - The words on standard error, and which failure gets 2, 3 or 141 (src/main.tests and test/run.sh).
 - Odd paths and very large logs, on the built program (test/). Memory is only measured by hand.
 
