@@ -1,12 +1,7 @@
 # Notes
 
 ## Open questions about the spec
-- **R6: what is a `grades` line with bad numbers, after a valid one?** "A second valid one is
-  `repeat`" could leave it to `range`. R5 runs the checks in the order given, so here it's `repeat`.
-- **R11: are open runs reported at an `end` that has extra tokens?** Here that line gives only
-  `surplus`, and closes the block.
-- **Should a file that grows while it's being checked be `unreadable`?** Here it's checked as far as
-  it reached when it was opened, with no warning. One that's found to have shrunk is `unreadable`.
+None.
 
 ## Rules that must always hold
 1. A pipe is graded exactly when its distances are in range and in order, and its runs pair up (P1).
@@ -16,8 +11,13 @@
 4. A pipe gets the same total and grade whichever way the camera went (P4).
 5. I get grades or errors, never both, whatever is in the file (P5).
 6. Each error points at the line and column that I have to correct, and one mistake in a block
-   doesn't set off others (R1 to R12).
+   doesn't set off others (R1 to R12, and R14).
 7. My files are never changed, and nothing is read but the log that I named.
+8. The peak is the pipe's true worst metre: the stretch at D scores P, and no stretch scores more,
+   wherever it might begin. P is never above T (P6).
+9. The same defects get the same lines whichever way the camera went. Mirroring a pipe can change
+   only D (P7).
+10. A pipe's structural and service totals add up to its total (P8).
 
 ## Other rules that a user would notice
 - There are no options. Any one argument but `-` is a path, even `--help`.
@@ -26,6 +26,6 @@
   comment is part of a token.
 - A valid `pipe` line uses up its ID even if its block has an error or is never ended.
 - Nothing is printed until the whole log is read, so a read that fails partway prints only
-  `unreadable`.
+  `unreadable`. So does a file that's found to have shrunk.
 - If standard output can't be written, the exit code is 3, with `unwritable` on standard error. A
   closed pipe ends the program quietly, with 141.

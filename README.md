@@ -22,7 +22,8 @@ Build it with `stet build -o tmp/pipecheck`, and give it a file, or `-` for stan
 
 It exits with 0 for grades, 1 for errors in the log, 2 for wrong arguments or an unreadable file,
 and 3 if its output can't be written. It reads a line at a time, so its memory grows with the longest
-line and the number of codes, pipes and errors, but not with the size of a block.
+line and the number of codes, pipes and errors, but not with the size of a block. A file that grows
+during a run is checked only as far as it reached when it was opened, with no warning.
 
 ## Proved
 The proofs follow a log from the bytes of each line to what's printed. They assume Stet's library,
