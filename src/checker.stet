@@ -170,7 +170,7 @@ fn Place.apply(
       if self is :inside(_) { fail Diagnostic(:misplaced, at) }
       declarations.add_grades(statements.parse_grades(line_tokens))
     }
-    :code => {
+    :code | :service => {
       if self is :inside(_) { fail Diagnostic(:misplaced, at) }
       declarations.add_code(statements.parse_code(line_tokens))
     }

@@ -28,13 +28,20 @@ test "pipes are graded in file order, by the codes declared so far" {
   ]) == "Z total=0 grade=1, A total=5 grade=2"
 }
 
+test "service codes count in the total, and share the block's run numbers" {
+  opening = [grades, "code CL 2 run", "service DE 1 run", "pipe A down 9", "1 CL S1"]
+  expect outcome(opening + ["2 CL F1", "2 DE S1", "5 DE F1", "5 DE", "end"]) == "A total=6 grade=2"
+  expect outcome(opening + ["2 DE S1"]) == "6:6: already-open"
+  expect outcome(opening + ["2 DE F1"]) == "6:3: mismatch"
+}
+
 test "one error hides every grade, and blank lines are counted" {
   expect outcome([grades, "pipe A up 1", "end", "", "# x", "  stop"]) == "6:3: unknown-word"
 }
 
 test "R2: placement is checked before the tokens" {
   expect outcome([" 1", " end x", "end"]) == "1:2: misplaced, 2:2: misplaced, 3:1: misplaced"
-  expect outcome([grades, "pipe A up 1", each(" grades", " code")]) == "3:2: misplaced"
+  expect outcome([grades, "pipe A up 1", each(" grades", " code", " service")]) == "3:2: misplaced"
 }
 
 test "R3: a pipe line or the file's end leaves a block unended, and not unclosed" {
@@ -98,10 +105,12 @@ test "matches the model on every small slip in one log, which between them give 
     "code CR 3",
     "code DE 2 run",
     "code FL 1 run",
+    "service RT 4",
     "pipe P0 down 100",
     "1 DE S1",
     "01.5 FL S10",
     "2 CR",
+    "2 RT",
     "3 DE F1",
     "100 FL F10",
     "end",

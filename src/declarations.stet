@@ -1,9 +1,9 @@
 // What the valid lines so far have declared: the grades, the codes and the pipes' IDs (R6 to R8).
 import ./diagnostics { Diagnostic }
-import ./scoring { Score, Thresholds }
+import ./scoring { CodeKind, Score, Thresholds }
 import ./statements { CodeLine, GradesLine, PipeLine }
 
-pub data Code { score: Score, can_run: Bool }
+pub data Code { kind: CodeKind, score: Score, can_run: Bool }
 
 // The first of these lines that declares a name.
 pub spec fn line_declaring(lines: [CodeLine], name: Text) -> CodeLine? {
@@ -69,6 +69,7 @@ pub type Declarations {
 pub spec fn is_as_declared(code: Code?, line: CodeLine?) -> Bool {
   declared = line else return code is none
   code is some(stored)
+    and stored.kind == declared.kind
     and stored.score == declared.score.value
     and stored.can_run == declared.can_run
 }
@@ -111,7 +112,7 @@ pub fn Declarations.add_code(edit self, line: CodeLine) {
 
   if @codes.has(line.name.value) { fail Diagnostic(:repeat, line.name.at) }
   score = Score.of(line.score.value) else fail Diagnostic(:range, line.score.at)
-  @codes[line.name.value] = Code { score, can_run: line.can_run }
+  @codes[line.name.value] = Code { kind: line.kind, score, can_run: line.can_run }
   @code_lines = proof_only(@code_lines + [line])
 }
 

@@ -9,7 +9,7 @@ fn errors(lines: [Str]) -> Text {
     {
       match line_tokens[0].bytes {
         "grades" => declarations.add_grades(parse_grades(line_tokens))
-        "code" => declarations.add_code(parse_code(line_tokens))
+        "code" | "service" => declarations.add_code(parse_code(line_tokens))
         else => _ = declarations.add_pipe(parse_pipe(line_tokens))
       }
     } catch diagnostic {
@@ -36,6 +36,11 @@ test "R6: only a valid grades line makes the next a repeat, whatever that one's 
 test "R7: a name is declared once, with a score from 1 to 100" {
   expect errors(["code A 0", "code A 101", "code A 100", "code B 1 run", "code A 0 run"])
     == "1:8: range, 2:8: range, 5:6: repeat"
+}
+
+test "R7: both kinds of code share one set of names" {
+  expect errors(["code A 3", "service A 3", "service B 101", "service B 5", "code B 5"])
+    == "2:9: repeat, 3:11: range, 5:6: repeat"
 }
 
 test "R8: a pipe needs grades, a new ID and a length" {

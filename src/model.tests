@@ -75,11 +75,11 @@ fn Line.check_shapes(self, shapes: [Shape], optional: Int = 0) {
 
 // R1 and R2, for a line that isn't one of the statements allowed where it is.
 fn Line.stray(self) -> Mistake {
-  is_known = digits.has(@word(0)[0]) or @word(0) is "grades" | "code" | "end"
+  is_known = digits.has(@word(0)[0]) or @word(0) is "grades" | "code" | "service" | "end"
   @mistake(0, if is_known { "misplaced" } else { "unknown-word" })
 }
 
-// The valid `grades`, `code` and `pipe` lines so far.
+// The valid `grades`, `code`, `service` and `pipe` lines so far.
 data Earlier { lines: List<Line> = [] }
 
 fn Earlier.grades(self) -> Line? { try @lines.first_where(line => line.word(0) == "grades") }
@@ -87,6 +87,8 @@ fn Earlier.grades(self) -> Line? { try @lines.first_where(line => line.word(0) =
 fn Earlier.named(self, keyword: Str, name: Str) -> Line? {
   try @lines.first_where(line => line.word(0) == keyword and line.word(1) == name)
 }
+
+fn Earlier.code(self, name: Str) -> Line? { @named("code", name) else @named("service", name) }
 
 fn Earlier.declare(edit self, line: Line) {
   if line.word(0) == "grades" {
@@ -96,9 +98,9 @@ fn Earlier.declare(edit self, line: Line) {
     for index in 2..=4 {
       if not (line.int(index) > line.int(index - 1)) { fail line.mistake(index, "range") }
     }
-  } else if line.word(0) == "code" {
+  } else if line.word(0) is "code" | "service" {
     line.check_shapes([:keyword, :name, :number, :run], optional: 1)
-    if @named("code", line.word(1)) is not none { fail line.mistake(1, "repeat") }
+    if @code(line.word(1)) is not none { fail line.mistake(1, "repeat") }
     if not (1 <= line.int(2) <= 100) { fail line.mistake(2, "range") }
   } else if line.word(0) == "pipe" {
     line.check_shapes([:keyword, :id, :direction, :metres])
@@ -133,7 +135,7 @@ fn Earlier.grade_block(self, block: [Line]) -> Text {
     moved = if index == 1 { 0 } else { distance - block[index - 1].centimetres(0) }
     if pipe.word(2) == "down" and moved < 0 { fail line.mistake(0, "order") }
     if pipe.word(2) == "up" and moved > 0 { fail line.mistake(0, "order") }
-    code = @named("code", line.word(1)) else fail line.mistake(1, "undeclared")
+    code = @code(line.word(1)) else fail line.mistake(1, "undeclared")
     if line.words.size == 2 {
       total += code.int(2)
       continue

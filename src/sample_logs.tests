@@ -1,7 +1,7 @@
 // Writes valid logs from generated values, and damages them.
 
 type Gap = Int where 0 <= it <= 450
-type RunCode = de | fl
+type RunCode = de | fl | ob | sl
 type Slot = Int where 0 <= it <= 2  // With so few, runs often overlap and reuse a number.
 
 // The camera moves some centimetres, and then notes a point, or starts or finishes a run.
@@ -49,7 +49,10 @@ fn SamplePipe.observations(self) -> List<(Int, Text)> {
 pub fn SamplePipe.mirrored(self) -> SamplePipe { SamplePipe { ..self, is_down: not @is_down } }
 
 pub fn valid_lines(pipes: [SamplePipe]) -> List<Text> {
-  var lines: List<Text> = ["grades 5 10 20 40", "code CR 3", "code DE 2 run", "code FL 1 run"]
+  var lines: List<Text> = [
+    "grades 5 10 20 40", "code CR 3", "code DE 2 run", "code FL 1 run", "service OB 3 run",
+    "service SL 1 run",
+  ]
   for index, pipe in pipes {
     observations = pipe.observations()
     length = max((observations.last()?.0 else 0) + pipe.last_gap, 1)
@@ -67,7 +70,7 @@ pub fn valid_lines(pipes: [SamplePipe]) -> List<Text> {
 pub const spare_words: List<Text> = [
   "grades", "code", "pipe", "end", "run", "up", "down", "P0", "CR", "DE", "FL", "XX", "S1", "F1",
   "S10", "F10", "S99", "F99", "S01", "F100", "0", "0.00", "1", "01.5", "100", "101", "9999.99",
-  "10000", "1000000", "1.", "#", "\r", "",
+  "10000", "1000000", "1.", "#", "\r", "", "service", "OB",
 ]
 
 // Positions wrap around, so that any value does something.

@@ -7,6 +7,9 @@ pub type Distance = Int where 0 <= it <= 999_999
 pub type Score = Int where 1 <= it <= 100
 pub type Grade = Int where 1 <= it <= 5
 
+// A structural defect calls for repair, and a service defect for cleaning.
+pub type CodeKind = structural | service
+
 // A log can be of any size, and no input that could ever be read overflows this.
 pub type Total = i128 where it >= 0
 

@@ -1,18 +1,19 @@
 // Parses a line's tokens as a statement (R1 and R4). Each parser takes the whole line, and fails
 // with a Diagnostic. It reads the tokens from left to right, so the leftmost bad one is reported.
 import ./diagnostics { Diagnostic, Position }
-import ./scoring { Distance }
+import ./scoring { CodeKind, Distance }
 import ./shapes
 import ./survey { Direction, Kind }
 import ./tokens { Token }
 
-pub type Statement = grades | code | pipe | observation | end
+pub type Statement = grades | code | service | pipe | observation | end
 
 pub fn Statement.picked_by(first: Token) -> Statement? {
   // R1
   claim (result == :observation) == (first.bytes.first() is some('0'..='9'))
   claim (result == :grades) == (first.bytes == "grades")
   claim (result == :code) == (first.bytes == "code")
+  claim (result == :service) == (first.bytes == "service")
   claim (result == :pipe) == (first.bytes == "pipe")
   claim (result == :end) == (first.bytes == "end")
 
@@ -20,6 +21,7 @@ pub fn Statement.picked_by(first: Token) -> Statement? {
   match first.bytes {
     "grades" => :grades
     "code" => :code
+    "service" => :service
     "pipe" => :pipe
     "end" => :end
     else => none
@@ -30,7 +32,7 @@ pub fn Statement.picked_by(first: Token) -> Statement? {
 pub data Field<T> { value: T, at: Position }
 
 pub data GradesLine { at: Position, thresholds: [Field<Int>; 4] }
-pub data CodeLine { name: Field<Text>, score: Field<Int>, can_run: Bool }
+pub data CodeLine { kind: CodeKind, name: Field<Text>, score: Field<Int>, can_run: Bool }
 pub data PipeLine { at: Position, id: Field<Text>, direction: Direction, length: Field<Distance> }
 pub data ObservationLine { distance: Field<Distance>, name: Field<Text>, mark: Field<Kind>? }
 
@@ -108,6 +110,7 @@ pub fn parse_grades(tokens: [Token]) -> GradesLine {
 }
 
 // code NAME SCORE [run]
+// service NAME SCORE [run]
 pub fn parse_code(tokens: [Token]) -> CodeLine {
   require tokens.size > 0
   claim if form_error(tokens, [:keyword, :name, :number, :run], optional: 1) is some(error) {
@@ -117,16 +120,18 @@ pub fn parse_code(tokens: [Token]) -> CodeLine {
   }
 
   claim if succeeds {
-    result.name.is_from(tokens[1], shapes.name(tokens[1].bytes))
+    (result.kind == :service) == (tokens[0].bytes == "service")
+      and result.name.is_from(tokens[1], shapes.name(tokens[1].bytes))
       and result.score.is_from(tokens[2], shapes.number(tokens[2].bytes))
       and result.can_run == (tokens.size == 4)
   }
 
   check_count(tokens, least: 3, most: 4)
+  kind: CodeKind = if tokens[0].bytes == "service" { :service } else { :structural }
   name = field(tokens[1], shapes.name)
   score = field(tokens[2], shapes.number)
   if tokens.get(3) is some(flag) and flag.bytes != "run" { fail Diagnostic(:malformed, flag.at) }
-  CodeLine { name, score, can_run: tokens.size == 4 }
+  CodeLine { kind, name, score, can_run: tokens.size == 4 }
 }
 
 // pipe ID DIRECTION LENGTH

@@ -6,7 +6,7 @@ fn parsed(line: Str) -> Text {
   line_tokens = tokenize(line, 1)
   match picked(line) else panic("the test's line has no statement") {
     :grades => _ = parse_grades(line_tokens)
-    :code => _ = parse_code(line_tokens)
+    :code | :service => _ = parse_code(line_tokens)
     :pipe => _ = parse_pipe(line_tokens)
     :observation => _ = parse_observation(line_tokens)
     :end => parse_end(line_tokens)
@@ -19,6 +19,7 @@ fn parsed(line: Str) -> Text {
 
 test "R1: the first token picks the statement" {
   expect picked("grades") == :grades and picked("code") == :code
+  expect picked("service") == :service
   expect picked("pipe") == :pipe and picked("end") == :end
   expect picked(each("0", "9x")) == :observation
   expect picked(each("End", "ends", "observation", ".5", "-1", "CR")) == none
@@ -55,4 +56,12 @@ test "R4: the leftmost token of the wrong shape is malformed" {
   expect parsed("1. a x") == "1:1: malformed"
   expect parsed("1 a x") == "1:3: malformed"
   expect parsed("1 A x") == "1:5: malformed"
+}
+
+test "a service line is shaped like a code line, and declares the other kind" {
+  expect parse_code(tokenize("code A 1", 1)).kind == :structural
+  expect parse_code(tokenize("service A 1 run", 1)).kind == :service
+  expect parsed("service A") == "1:10: missing"
+  expect parsed("service A 1 run run") == "1:17: surplus"
+  expect parsed("service A 1 runs") == "1:13: malformed"
 }

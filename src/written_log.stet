@@ -21,7 +21,11 @@ pub spec fn entry_in(tokens: [Token]) -> Entry {
   statement = Statement.picked_by(first) else return :wrong
   match statement {
     :grades => if statements.parse_grades(tokens) returns line { :grades(line) } else { :wrong }
-    :code => if statements.parse_code(tokens) returns line { :code(line) } else { :wrong }
+    :code | :service => if statements.parse_code(tokens) returns line {
+      :code(line)
+    } else {
+      :wrong
+    }
     :pipe => if statements.parse_pipe(tokens) returns line { :pipe(line) } else { :wrong }
     :observation => if statements.parse_observation(tokens) returns line {
       :observation(line)
