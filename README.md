@@ -39,7 +39,7 @@ and that memory doesn't run out.
   of the input. If it exits with 0 or 1, it has printed just the grades or just the errors, and 0
   means grades. It gives another code only for the wrong number of arguments or a failed read or
   write, prints nothing to standard output if that's 2, and writes no file (src/main.stet).
-- **Reading a line.** Its first six tokens, which are all that can matter, are found whole and at
+- **Reading a line.** Its first seven tokens, which are all that can matter, are found whole and at
   their own columns (src/tokens.stet). Each shape is accepted exactly as the spec gives it, and
   metres become the right centimetres, so `5.1` is 510 and `5.01` is 501 (src/shapes.stet). The first
   token picks the statement by R1, and its parser gives just R4's error, or else just what the tokens

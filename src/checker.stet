@@ -58,6 +58,7 @@ spec fn stands_for(
   pipes: [GradedPipe],
 ) -> Bool {
   log.grades_line == declarations.grades_line
+    and log.peaks_lines == declarations.peaks_lines
     and log.code_lines == declarations.code_lines
     and log.pipe_lines == declarations.pipe_lines
     and are_right_for(pipes, log.ended)
@@ -169,6 +170,10 @@ fn Place.apply(
     :grades => {
       if self is :inside(_) { fail Diagnostic(:misplaced, at) }
       declarations.add_grades(statements.parse_grades(line_tokens))
+    }
+    :peaks => {
+      if self is :inside(_) { fail Diagnostic(:misplaced, at) }
+      declarations.add_peaks(statements.parse_peaks(line_tokens))
     }
     :code | :service => {
       if self is :inside(_) { fail Diagnostic(:misplaced, at) }

@@ -41,7 +41,8 @@ test "one error hides every grade, and blank lines are counted" {
 
 test "R2: placement is checked before the tokens" {
   expect outcome([" 1", " end x", "end"]) == "1:2: misplaced, 2:2: misplaced, 3:1: misplaced"
-  expect outcome([grades, "pipe A up 1", each(" grades", " code", " service")]) == "3:2: misplaced"
+  expect outcome([grades, "pipe A up 1", each(" grades", " peaks", " code", " service")])
+    == "3:2: misplaced"
 }
 
 test "R3: a pipe line or the file's end leaves a block unended, and not unclosed" {

@@ -1,4 +1,4 @@
-import ./statements { parse_code, parse_grades, parse_pipe }
+import ./statements { parse_code, parse_grades, parse_peaks, parse_pipe }
 import ./tokens { tokenize }
 
 // Declares each line in turn, and returns the errors.
@@ -9,6 +9,7 @@ fn errors(lines: [Str]) -> Text {
     {
       match line_tokens[0].bytes {
         "grades" => declarations.add_grades(parse_grades(line_tokens))
+        "peaks" => declarations.add_peaks(parse_peaks(line_tokens))
         "code" | "service" => declarations.add_code(parse_code(line_tokens))
         else => _ = declarations.add_pipe(parse_pipe(line_tokens))
       }
@@ -47,4 +48,15 @@ test "R8: a pipe needs grades, a new ID and a length" {
   expect errors(["pipe p up 0", "grades 1 2 3 4", "pipe p up 0.0", "pipe p up 0.01", "pipe p up 0"])
     == "1:1: no-grades, 3:11: range, 5:6: repeat"
   expect errors(["grades 1 2 3 4", "code P 1", "pipe P up 1", "pipe p up 1"]) == ""
+}
+
+test "R14: each kind has one valid peaks line, whose numbers rise from 1" {
+  expect errors(["peaks service 0 2 3 4", "peaks service 1 2 2 4", "peaks service 1 2 3 4"])
+    == "1:15: range, 2:19: range"
+  expect errors(["peaks service 1 2 3 4", "peaks structural 1 2 3 4", "peaks service 0 0 0 0"])
+    == "3:7: repeat"
+}
+
+test "R14: peaks don't stand in for grades" {
+  expect errors(["peaks structural 1 2 3 4", "pipe p up 1", "grades 1 2 3 4"]) == "2:1: no-grades"
 }

@@ -70,6 +70,81 @@ test "the given examples that are rejected" with scenarios {
   })
 }
 
+test "R7 and R14: wrong service and peaks lines" with scenarios {
+  log = """
+    peaks service 1 2 3
+    peaks service 1 2 3 4 5
+    peaks Service 1 2 3 4
+    peaks service 1 2 2 4
+    peaks service 1 2 3 4
+    peaks service 0 0 0 0
+    peaks structural 0 2 3 4
+    code CR 3
+    service CR 3
+    service RT 101
+    service RT 5
+    code RT 5
+    service DE 2 runs
+    pipe A down 10
+    end
+    grades 5 10 20 40
+    grades 0 0 0 0
+    """
+  expected = """
+    1:20: missing
+    2:23: surplus
+    3:7: malformed
+    4:19: range
+    6:7: repeat
+    7:18: range
+    9:9: repeat
+    10:12: range
+    12:6: repeat
+    13:14: malformed
+    14:1: no-grades
+    17:1: repeat
+    """
+  with_tool(() => { expect run_command("-", log) == rejected("{expected}\n") })
+}
+
+test "R2 and R10: service and peaks lines in a block, and service runs" with scenarios {
+  log = """
+    grades 5 10 20 40
+    peaks service 1 2 3 4
+    code CL 2 run
+    service DE 1 run
+    service RT 5
+    pipe OK down 10
+    1 RT
+    end
+    pipe A down 10
+    peaks structural 1 2 3 4
+    end
+    pipe B down 10
+    service OB 9
+    end
+    pipe C down 10
+    1 CL S1
+    2 DE S1
+    end
+    pipe D down 10
+    1 RT S1
+    end
+    pipe E down 10
+    1 DE S1
+    end x
+    peaks structural 1 2 3 4
+    """
+  expected = """
+    10:1: misplaced
+    13:1: misplaced
+    17:6: already-open
+    20:6: not-run
+    24:5: surplus
+    """
+  with_tool(() => { expect run_command("-", log) == rejected("{expected}\n") })
+}
+
 test "a line loses one CR, and keeps a byte-order mark" with scenarios {
   with_tool(() => {
     expect run_command("-", "grades 1 2 3 4\r\npipe A up 1\r\nend\r")

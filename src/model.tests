@@ -41,11 +41,12 @@ fn is_made_of(text: Str, alphabet: Str, most: Int) -> Bool {
   1 <= text.size <= most and text.bytes.all(byte => alphabet.has(byte))
 }
 
-type Shape = keyword | number | name | run | id | direction | metres | mark
+type Shape = keyword | kind | number | name | run | id | direction | metres | mark
 
 fn Shape.fits(self, text: Str) -> Bool {
   match self {
     :keyword => true
+    :kind => text == "structural" or text == "service"
     :number => is_made_of(text, digits, 6)
     :name => is_made_of(text, capitals, 4)
     :run => text == "run"
@@ -75,11 +76,11 @@ fn Line.check_shapes(self, shapes: [Shape], optional: Int = 0) {
 
 // R1 and R2, for a line that isn't one of the statements allowed where it is.
 fn Line.stray(self) -> Mistake {
-  is_known = digits.has(@word(0)[0]) or @word(0) is "grades" | "code" | "service" | "end"
+  is_known = digits.has(@word(0)[0]) or @word(0) is "grades" | "peaks" | "code" | "service" | "end"
   @mistake(0, if is_known { "misplaced" } else { "unknown-word" })
 }
 
-// The valid `grades`, `code`, `service` and `pipe` lines so far.
+// The valid `grades`, `peaks`, `code`, `service` and `pipe` lines so far.
 data Earlier { lines: List<Line> = [] }
 
 fn Earlier.grades(self) -> Line? { try @lines.first_where(line => line.word(0) == "grades") }
@@ -96,6 +97,13 @@ fn Earlier.declare(edit self, line: Line) {
     if @grades() is not none { fail line.mistake(0, "repeat") }
     if line.int(1) < 1 { fail line.mistake(1, "range") }
     for index in 2..=4 {
+      if not (line.int(index) > line.int(index - 1)) { fail line.mistake(index, "range") }
+    }
+  } else if line.word(0) == "peaks" {
+    line.check_shapes([:keyword, :kind, :number, :number, :number, :number])
+    if @named("peaks", line.word(1)) is not none { fail line.mistake(1, "repeat") }
+    if line.int(2) < 1 { fail line.mistake(2, "range") }
+    for index in 3..=5 {
       if not (line.int(index) > line.int(index - 1)) { fail line.mistake(index, "range") }
     }
   } else if line.word(0) is "code" | "service" {

@@ -1,5 +1,5 @@
 // Reads each shape of token. Every function returns none for a token of the wrong shape.
-import ./scoring { Distance, centimetres_per_metre }
+import ./scoring { CodeKind, Distance, centimetres_per_metre }
 import ./survey { Direction, Kind, RunNumber }
 
 const capitals = ascii_set_where(c => c is 'A'..='Z')
@@ -48,6 +48,13 @@ pub fn direction(token: [u8]) -> Direction? {
   claim (result == :up) == (token == "up")
 
   Direction.from_name(try token.utf8())
+}
+
+pub fn code_kind(token: [u8]) -> CodeKind? {
+  claim (result == :structural) == (token == "structural")
+  claim (result == :service) == (token == "service")
+
+  CodeKind.from_name(try token.utf8())
 }
 
 // What a token's metres come to, if it has their shape.

@@ -20,6 +20,11 @@ test "a direction is in lower case" {
   expect direction([0xff]) == none
 }
 
+test "a kind is in lower case" {
+  expect code_kind("structural") == :structural and code_kind("service") == :service
+  expect code_kind(each("Service", "code", "services")) == none
+}
+
 test "a distance is 1 to 4 digits, with up to 2 places" {
   expect distance("0") == 0 and distance("0030") == 3000 and distance("9999.99") == 999_999
   expect distance("1.5") == 150 and distance("1.50") == 150 and distance("1.05") == 105

@@ -6,12 +6,13 @@ import ./shapes
 import ./survey { Direction, Kind }
 import ./tokens { Token }
 
-pub type Statement = grades | code | service | pipe | observation | end
+pub type Statement = grades | peaks | code | service | pipe | observation | end
 
 pub fn Statement.picked_by(first: Token) -> Statement? {
   // R1
   claim (result == :observation) == (first.bytes.first() is some('0'..='9'))
   claim (result == :grades) == (first.bytes == "grades")
+  claim (result == :peaks) == (first.bytes == "peaks")
   claim (result == :code) == (first.bytes == "code")
   claim (result == :service) == (first.bytes == "service")
   claim (result == :pipe) == (first.bytes == "pipe")
@@ -20,6 +21,7 @@ pub fn Statement.picked_by(first: Token) -> Statement? {
   if first.bytes.first() is some(byte) and byte.is_digit() { return :observation }
   match first.bytes {
     "grades" => :grades
+    "peaks" => :peaks
     "code" => :code
     "service" => :service
     "pipe" => :pipe
@@ -32,15 +34,17 @@ pub fn Statement.picked_by(first: Token) -> Statement? {
 pub data Field<T> { value: T, at: Position }
 
 pub data GradesLine { at: Position, thresholds: [Field<Int>; 4] }
+pub data PeaksLine { kind: Field<CodeKind>, thresholds: [Field<Int>; 4] }
 pub data CodeLine { kind: CodeKind, name: Field<Text>, score: Field<Int>, can_run: Bool }
 pub data PipeLine { at: Position, id: Field<Text>, direction: Direction, length: Field<Distance> }
 pub data ObservationLine { distance: Field<Distance>, name: Field<Text>, mark: Field<Kind>? }
 
-spec type Shape = keyword | number | name | run | id | direction | metres | mark
+spec type Shape = keyword | kind | number | name | run | id | direction | metres | mark
 
 spec fn Shape.fits(self, token: Token) -> Bool {
   match self {
     :keyword => true
+    :kind => shapes.code_kind(token.bytes) is not none
     :number => shapes.number(token.bytes) is not none
     :name => shapes.name(token.bytes) is not none
     :run => token.bytes == "run"
@@ -81,6 +85,17 @@ fn field<T>(token: Token, shape: fn([u8]) -> T?) -> Field<T> {
   Field { value, at: token.at }
 }
 
+fn threshold_fields(tokens: [Token]) -> [Field<Int>; 4] {
+  require tokens.size == 4
+
+  [
+    field(tokens[0], shapes.number),
+    field(tokens[1], shapes.number),
+    field(tokens[2], shapes.number),
+    field(tokens[3], shapes.number),
+  ]
+}
+
 // grades A B C D
 pub fn parse_grades(tokens: [Token]) -> GradesLine {
   require tokens.size > 0
@@ -98,15 +113,28 @@ pub fn parse_grades(tokens: [Token]) -> GradesLine {
   }
 
   check_count(tokens, least: 5, most: 5)
-  GradesLine {
-    at: tokens[0].at,
-    thresholds: [
-      field(tokens[1], shapes.number),
-      field(tokens[2], shapes.number),
-      field(tokens[3], shapes.number),
-      field(tokens[4], shapes.number),
-    ],
+  GradesLine { at: tokens[0].at, thresholds: threshold_fields(tokens[1..]) }
+}
+
+// peaks KIND A B C D
+pub fn parse_peaks(tokens: [Token]) -> PeaksLine {
+  require tokens.size > 0
+  claim if form_error(tokens, [:keyword, :kind, :number, :number, :number, :number], optional: 0)
+      is some(error) {
+    fails error
+  } else {
+    succeeds
   }
+
+  claim if succeeds {
+    result.kind.is_from(tokens[1], shapes.code_kind(tokens[1].bytes))
+      and every index, threshold in result.thresholds {
+        threshold.is_from(tokens[index + 2], shapes.number(tokens[index + 2].bytes))
+      }
+  }
+
+  check_count(tokens, least: 6, most: 6)
+  PeaksLine { kind: field(tokens[1], shapes.code_kind), thresholds: threshold_fields(tokens[2..]) }
 }
 
 // code NAME SCORE [run]

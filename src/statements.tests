@@ -6,6 +6,7 @@ fn parsed(line: Str) -> Text {
   line_tokens = tokenize(line, 1)
   match picked(line) else panic("the test's line has no statement") {
     :grades => _ = parse_grades(line_tokens)
+    :peaks => _ = parse_peaks(line_tokens)
     :code | :service => _ = parse_code(line_tokens)
     :pipe => _ = parse_pipe(line_tokens)
     :observation => _ = parse_observation(line_tokens)
@@ -19,7 +20,7 @@ fn parsed(line: Str) -> Text {
 
 test "R1: the first token picks the statement" {
   expect picked("grades") == :grades and picked("code") == :code
-  expect picked("service") == :service
+  expect picked("peaks") == :peaks and picked("service") == :service
   expect picked("pipe") == :pipe and picked("end") == :end
   expect picked(each("0", "9x")) == :observation
   expect picked(each("End", "ends", "observation", ".5", "-1", "CR")) == none
@@ -64,4 +65,12 @@ test "a service line is shaped like a code line, and declares the other kind" {
   expect parsed("service A") == "1:10: missing"
   expect parsed("service A 1 run run") == "1:17: surplus"
   expect parsed("service A 1 runs") == "1:13: malformed"
+}
+
+test "R4: a peaks line has a kind and four numbers" {
+  expect parsed("peaks structural 1 2 3 4") == "ok"
+  expect parsed("peaks service 1 2 3") == "1:20: missing"
+  expect parsed("peaks x 1 2 3 4 5 6") == "1:17: surplus"
+  expect parsed("peaks Service x 2 3 4") == "1:7: malformed"
+  expect parsed("peaks service 1 2 3 1000000") == "1:21: malformed"
 }

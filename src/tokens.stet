@@ -3,8 +3,8 @@ import ./diagnostics { Position }
 
 const blanks = ascii_set(" \t")
 
-// The longest statement has five tokens, and only the first extra one is ever reported.
-const max_tokens = 6
+// The longest statement has six tokens, and only the first extra one is ever reported.
+const max_tokens = 7
 
 pub data Token { bytes: [u8], at: Position } where at.column <= Int.max_value() - bytes.size
 
@@ -55,7 +55,7 @@ pub fn tokenize(line: [u8], line_number: Int) -> List<Token> {
   claim every index, token in result { is_next_token(text, end_of(result, index), token) }
 
   // Nothing is overlooked in a line that's short enough to be a statement.
-  claim result.size >= 6 or is_blank_between(text, end_of(result, result.size), text.size)
+  claim result.size >= 7 or is_blank_between(text, end_of(result, result.size), text.size)
 
   (content, _) = (line.strip_suffix("\r") else line).cut('#')
   var tokens = List<Token>(), offset = content.skip(0, blanks)

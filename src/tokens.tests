@@ -24,7 +24,7 @@ test "one CR is dropped, and only at the line's end" {
 }
 
 test "a long line is cut short after the first token that has to be extra" {
-  expect listed("a b c d e f g h") == "1=a 3=b 5=c 7=d 9=e 11=f"
+  expect listed("a b c d e f g h") == "1=a 3=b 5=c 7=d 9=e 11=f 13=g"
 }
 
 expect tokenize(" up # x", 7)[0].just_after() == Position { line: 7, column: 4 }

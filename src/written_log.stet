@@ -1,7 +1,7 @@
 // What the spec says of a whole log: when it's valid, and which pipes it has. Only claims use this,
 // and it has to stay apart from the code that it judges.
-import ./declarations { may_add_code, may_add_grades, may_add_pipe, thresholds_in }
-import ./statements { CodeLine, GradesLine, ObservationLine, PipeLine, Statement }
+import ./declarations { may_add_code, may_add_grades, may_add_peaks, may_add_pipe, thresholds_in }
+import ./statements { CodeLine, GradesLine, ObservationLine, PeaksLine, PipeLine, Statement }
 import ./survey { Observation }
 import ./tokens { Token }
 import ./written_pipe { WrittenPipe, written_observation }
@@ -10,6 +10,7 @@ import ./written_pipe { WrittenPipe, written_observation }
 pub spec type Entry =
   | blank
   | grades(GradesLine)
+  | peaks(PeaksLine)
   | code(CodeLine)
   | pipe(PipeLine)
   | observation(ObservationLine)
@@ -21,6 +22,7 @@ pub spec fn entry_in(tokens: [Token]) -> Entry {
   statement = Statement.picked_by(first) else return :wrong
   match statement {
     :grades => if statements.parse_grades(tokens) returns line { :grades(line) } else { :wrong }
+    :peaks => if statements.parse_peaks(tokens) returns line { :peaks(line) } else { :wrong }
     :code | :service => if statements.parse_code(tokens) returns line {
       :code(line)
     } else {
@@ -39,6 +41,7 @@ pub spec fn entry_in(tokens: [Token]) -> Entry {
 // Some lines that break no rule so far.
 pub spec data WrittenLog {
   grades_line: GradesLine? = none,
+  peaks_lines: [PeaksLine] = [],
   code_lines: [CodeLine] = [],
   pipe_lines: [PipeLine] = [],
   ended: [WrittenPipe] = [],
@@ -58,6 +61,10 @@ pub spec fn WrittenLog.followed_by(self, entry: Entry) -> WrittenLog? {
 
   match entry {
     :grades(line) if may_add_grades(@grades_line, line) => WrittenLog { ..self, grades_line: line }
+    :peaks(line) if may_add_peaks(@peaks_lines, line) => WrittenLog {
+      ..self,
+      peaks_lines: @peaks_lines + [line],
+    }
     :code(line) if may_add_code(@code_lines, line) => WrittenLog {
       ..self,
       code_lines: @code_lines + [line],
@@ -67,7 +74,7 @@ pub spec fn WrittenLog.followed_by(self, entry: Entry) -> WrittenLog? {
         id: line.id.value,
         direction: line.direction,
         length: line.length.value,
-        thresholds: thresholds_in(try @grades_line),
+        thresholds: thresholds_in((try @grades_line).thresholds),
         code_lines: @code_lines,
         observations: [],
       }
