@@ -1,13 +1,14 @@
 // An open pipe block. It checks and scores each observation, and gives each error its position (R9
-// to R11, and R13).
+// to R11, R13 and R15).
 import ./declarations { Declarations }
 import ./diagnostics { Diagnostic, Position }
-import ./scoring { Grade, Thresholds, Total, grade, run_score }
+import ./rating { Rater, Rating }
+import ./scoring { CodeKind, Grade, Thresholds, Total, grade, run_score }
 import ./statements { CodeLine, ObservationLine, PipeLine }
 import ./survey { Fault, Observation, RunNumber, Survey, is_nothing_open }
 import ./written_pipe { WrittenPipe }
 
-pub data GradedPipe { id: Text, total: Total, grade: Grade }
+pub data GradedPipe { id: Text, total: Total, grade: Grade, ratings: List<Rating> }
 
 pub GradedPipe is Shown {
   fn text(self) -> Text { "{@id} total={@total} grade={@grade}" }
@@ -24,6 +25,7 @@ pub type Block {
   survey: Survey,
   latest_starts: Map<RunNumber, Position>,  // The MARK of each number's latest S, open or not.
   total: Total,
+  raters: List<Rater>,  // One for each kind that had a `peaks` line before this block.
   code_lines: ProofOnly<List<CodeLine>>,
 }
   // R13: the running total is the sum over all of the block's observations.
@@ -68,6 +70,7 @@ pub fn Block.new(line: PipeLine, thresholds: Thresholds, declarations: Declarati
     survey: Survey.new(line.direction, line.length.value),
     latest_starts: Map(),
     total: 0,
+    raters: CodeKind.all.filter_map(kind => Rater.new(kind, try declarations.peaks(kind))),
     code_lines: declarations.code_lines,
   }
 }
@@ -87,13 +90,17 @@ pub fn Block.observe(edit self, line: ObservationLine, declarations: Declaration
 
   observation = observation_in(line)
   started_at = @survey.observe(observation) catch fault { fail locate(fault, line) }
-  match observation.kind {
-    :point => @total += code.score
-    :start(number) => @latest_starts[number] = mark_position(line)
-    :finish(_) => {
-      start = started_at else never
-      @total += run_score(code.score, start, distance)
-    }
+  if observation.kind is :start(number) { @latest_starts[number] = mark_position(line) }
+
+  amount = match observation.kind {
+    :point => code.score
+    :start(_) => 0
+    :finish(_) => run_score(code.score, started_at else never, distance)
+  }
+
+  @total += amount
+  for edit rater in @raters {
+    if rater.kind == code.kind { rater.add(distance, observation.kind, code.score, amount) }
   }
 }
 
@@ -103,7 +110,8 @@ pub fn Block.close(self) -> GradedPipe {
   claim if succeeds { result.is_right_for(@written()) }
 
   @survey.check_closed() catch _ { fail Diagnostic(:unclosed, @earliest_open_start()) }
-  GradedPipe { id: @id, total: @total, grade: grade(@thresholds, @total) }
+  ratings = @raters.map(rater => rater.rating(@survey.length))
+  GradedPipe { id: @id, total: @total, grade: grade(@thresholds, @total), ratings }
 }
 
 fn Block.earliest_open_start(self) -> Position {

@@ -183,3 +183,10 @@ pub fn Declarations.code(self, name: Str) -> Code? {
 
   try @codes.get(name)
 }
+
+// The thresholds of this kind's `peaks` line, if it has had one.
+pub fn Declarations.peaks(self, kind: CodeKind) -> Thresholds? {
+  claim are_as_declared(result, peaks_line_for(@peaks_lines, kind))
+
+  try @peak_thresholds.get(kind)
+}

@@ -5,6 +5,7 @@ must only panic explicitly
 
 import io
 import system
+import ./block { GradedPipe }
 import ./checker { Checker, Report }
 
 fn check_log(path: Path?) -> Report {
@@ -42,11 +43,15 @@ fn check_log(path: Path?) -> Report {
 
 spec fn listing(report: Report) -> [u8] {
   match report {
-    :graded(pipes) =>
-      pipes.flat_map(pipe => "{pipe.id} total={pipe.total} grade={pipe.grade}\n".bytes)
+    :graded(pipes) => pipes.flat_map(pipe => lines_for(pipe))
     :rejected(errors) =>
       errors.flat_map(error => "{error.at.line}:{error.at.column}: {error.problem.word}\n".bytes)
   }
+}
+
+spec fn lines_for(pipe: GradedPipe) -> [u8] {
+  "{pipe.id} total={pipe.total} grade={pipe.grade}\n".bytes
+    + pipe.ratings.flat_map(rating => "{pipe.id} {rating}\n".bytes)
 }
 
 fn print_report(report: Report) {
@@ -54,7 +59,10 @@ fn print_report(report: Report) {
   claim if fails { Stdout.flush returned :failed(_) }
 
   io.with_stdout(add => match report {
-    :graded(pipes) => for pipe in pipes { add("{pipe}\n") }
+    :graded(pipes) => for pipe in pipes {
+      add("{pipe}\n")
+      for rating in pipe.ratings { add("{pipe.id} {rating}\n") }
+    }
     :rejected(diagnostics) => for diagnostic in diagnostics { add("{diagnostic}\n") }
   })
 }

@@ -1,4 +1,5 @@
-// What a defect adds to a pipe's total, and the grade that a total earns (R13).
+// What a defect adds to a pipe's total, and the grade and the mean that a total gives (R13 and
+// R15).
 
 pub const centimetres_per_metre = 100
 
@@ -56,4 +57,11 @@ pub fn run_score(score: Score, from: Distance, to: Distance) -> Int {
 pub proof fn run_score_is_symmetric(score: Score, from: Distance, to: Distance) {
   require from != to
   claim run_score(score, from, to) == run_score(score, to, from)
+}
+
+// The total for each metre, in hundredths.
+pub fn mean(total: Total, length: Distance) -> Total {
+  require length > 0
+
+  (total * 100 * centimetres_per_metre + length / 2) / length
 }

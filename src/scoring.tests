@@ -14,3 +14,11 @@ test "a run is rounded up to a whole metre" {
 }
 
 test "the length is rounded, and not each end" { expect run_score(1, 150, 250) == 1 }
+
+test "a mean is rounded to the nearest hundredth, and a half goes up" {
+  expect mean(0, 1) == 0 and mean(110, 600) == 1833 and mean(3, 1) == 30_000
+  expect mean(6, 1600) == 38 and mean(6, 1601) == 37
+  expect mean(1, 20_000) == 1 and mean(1, 20_001) == 0
+  expect mean(1, 3) == 3333 and mean(2, 3) == 6667
+  expect mean(Int.max_value(), 1) == i128(Int.max_value()) * 10_000
+}
