@@ -1,13 +1,17 @@
 import ./diagnostics { Problem }
 import ./model
-import ./sample_logs { Damage, SamplePipe, damaged, spare_words, valid_lines }
+import ./sample_logs { Damage, SamplePipe, damaged, rated_lines, spare_words, valid_lines }
+
+fn printed_for(pipe: GradedPipe) -> Text {
+  pipe.text() + pipe.ratings.map(rating => ", {pipe.id} {rating}").join("")
+}
 
 // Returns the lines that would be printed for a log, with commas between them.
 fn outcome(lines: [Str]) -> Text {
   var checker = Checker.new()
   for line in lines { checker.add_line(line) }
   match checker.finish() {
-    :graded(pipes) => pipes.map(pipe => pipe.text()).join(", ")
+    :graded(pipes) => pipes.map(pipe => printed_for(pipe)).join(", ")
     :rejected(errors) => errors.map(error => error.text()).join(", ")
   }
 }
@@ -100,6 +104,14 @@ test "matches the model on valid and damaged logs" (
   _ = outcome_checked_by_model(damaged(valid_lines(pipes), damages))
 }
 
+test "matches the model on rated logs" (pipes: List<SamplePipe>, damages: List<Damage>) {
+  _ = outcome_checked_by_model(rated_lines(pipes))
+  crowded = rated_lines(pipes.map(pipe => pipe.crowded()))
+  for count in 0..=min(damages.size, 2) {
+    _ = outcome_checked_by_model(damaged(crowded, damages[..count]))
+  }
+}
+
 test "matches the model on every small slip in one log, which between them give every error" {
   log: List<Text> = [
     grades,
@@ -107,6 +119,7 @@ test "matches the model on every small slip in one log, which between them give 
     "code DE 2 run",
     "code FL 1 run",
     "service RT 4",
+    "peaks structural 1 2 5 100",
     "pipe P0 down 100",
     "1 DE S1",
     "01.5 FL S10",
@@ -115,6 +128,7 @@ test "matches the model on every small slip in one log, which between them give 
     "3 DE F1",
     "100 FL F10",
     "end",
+    "peaks service 1 2 3 4",
     "pipe P1 up 9",
     "9 DE S99",
     "1 DE F99",

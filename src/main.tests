@@ -3,7 +3,7 @@ import system { FakeEnv, FakeStdin, FakeStdout }
 import unix { FakeStderr }
 import server/scenarios { CommandResult, read_file, run_command, write_file }
 import ./model
-import ./sample_logs { Damage, SamplePipe, damaged, valid_lines }
+import ./sample_logs { Damage, SamplePipe, damaged, rated_lines, turned_around, valid_lines }
 
 fn with_tool(scene: fn()) { scenarios.run(main, autostart: false, scene) }
 
@@ -162,6 +162,23 @@ test "P4: a mirrored pipe has the same total and grade" (pipes: List<SamplePipe>
   })
 }
 
+fn without_places(output: Str) -> Text {
+  output.split(' ').filter(word => not word.starts_with("at=")).join(" ")
+}
+
+test "P7: the camera's direction changes nothing, and mirroring only D" (samples: List<SamplePipe>)
+    with scenarios {
+  pipes = samples.map(pipe => pipe.crowded())
+  with_tool(() => {
+    original = run_command("-", rated_lines(pipes).join("\n"))
+    expect original.exit_code == 0 and original.stdout.count("\n") == 3 * pipes.size
+    expect run_command("-", turned_around(rated_lines(pipes)).join("\n")) == original
+
+    mirror = run_command("-", rated_lines(pipes.map(pipe => pipe.mirrored())).join("\n"))
+    expect without_places(mirror.stdout) == without_places(original.stdout)
+  })
+}
+
 fn is_number_after(word: Str, prefix: Str) -> Bool {
   word.strip_prefix(prefix)?.parse_digits(10) is not none
 }
@@ -169,6 +186,13 @@ fn is_number_after(word: Str, prefix: Str) -> Bool {
 fn is_grade_line(line: Str) -> Bool {
   line.split(' ').list() is [_, total, grade]
     and is_number_after(total, "total=")
+    and is_number_after(grade, "grade=")
+}
+
+fn is_rating_line(line: Str) -> Bool {
+  line.split(' ').list() is [_, "structural" | "service", total, _, peak, _, grade]
+    and is_number_after(total, "total=")
+    and is_number_after(peak, "peak=")
     and is_number_after(grade, "grade=")
 }
 
@@ -189,7 +213,7 @@ fn expect_grades_or_diagnostics(input: [u8]) {
 
   lines = outcome.stdout.lines()
   if outcome.exit_code == 0 {
-    expect outcome.stderr == "" and lines.all(line => is_grade_line(line))
+    expect outcome.stderr == "" and lines.all(line => is_grade_line(line) or is_rating_line(line))
   } else {
     positions = lines.filter_map(line => diagnostic_position(line))
     expect outcome.exit_code == 1 and outcome.stderr == "rejected\n"
@@ -205,8 +229,10 @@ test "P5: so does a damaged log" (
   pipes: List<SamplePipe>,
   damages: List<Damage>,
   stray_bytes: List<(u16, u8)>,
+  is_rated: Bool,
 ) with scenarios {
-  var input = damaged(valid_lines(pipes), damages).join("\n").into_bytes()
+  lines = if is_rated { rated_lines(pipes) } else { valid_lines(pipes) }
+  var input = damaged(lines, damages).join("\n").into_bytes()
   for (position, byte) in stray_bytes { input.insert(position % (input.size + 1), byte) }
   with_tool(() => expect_grades_or_diagnostics(input))
 }

@@ -122,18 +122,68 @@ fn Earlier.declare(edit self, line: Line) {
   @lines.push(line)
 }
 
+// A point, which begins and ends at one distance, or a run. `keyword` declared its code.
+data Defect { keyword: Text, low: Int, high: Int, score: Int, amount: Int }
+
+// R16. A longer piece of pipe is covered by no more runs than each of its centimetres is.
+fn stretch_score(defects: [Defect], begin: Int) -> Int {
+  end = begin + 99
+  near = defects.filter(defect => defect.low <= end and begin <= defect.high)
+  var heaviest = 0
+  for piece in begin - 1..=end {
+    bundle = near.filter(run => run.low <= piece and piece + 1 <= run.high)
+    heaviest = max(heaviest, bundle.sum(run => run.score))
+  }
+
+  near.filter(defect => defect.low == defect.high).sum(point => point.score) + heaviest
+}
+
+fn two_decimals(hundredths: Int) -> Text {
+  padded = "{hundredths}".pad_start(3, '0')
+  "{padded[..padded.size - 2]}.{padded[padded.size - 2..]}"
+}
+
+// R15: what follows the ID and the KIND.
+fn rating(defects: [Defect], length: Int, peaks: Line) -> Text {
+  if defects.is_empty() { return "total=0 mean=0.00 peak=0 at=- grade=1" }
+  total = defects.sum(defect => defect.amount)
+  thousandths = total * 100_000 / length
+  mean = thousandths / 10 + if thousandths % 10 >= 5 { 1 } else { 0 }
+
+  var peak = 0, at = 0
+  for begin in (defects.map(defect => defect.low) + defects.map(defect => defect.high)).sorted() {
+    score = stretch_score(defects, begin)
+    if score > peak { (peak, at) = (score, begin) }
+  }
+
+  grade = 1 + [2, 3, 4, 5].count(position => peaks.int(position) <= peak)
+  "total={total} mean={two_decimals(mean)} peak={peak} at={two_decimals(at)} grade={grade}"
+}
+
+fn Earlier.pipe_output(self, pipe: Line, defects: [Defect]) -> List<Text> {
+  total = defects.sum(defect => defect.amount)
+  grades = @grades() else panic("a valid pipe has grades")
+  grade = 1 + [1, 2, 3, 4].count(position => grades.int(position) <= total)
+  var output: List<Text> = ["{pipe.word(1)} total={total} grade={grade}"]
+  for (kind, keyword) in [("structural", "code"), ("service", "service")] {
+    peaks = @named("peaks", kind) else continue
+    counted = defects.filter(defect => defect.keyword == keyword)
+    output.push("{pipe.word(1)} {kind} {rating(counted, pipe.centimetres(3), peaks)}")
+  }
+
+  output
+}
+
 // Takes a block from its valid `pipe` line through its `end`, if it has one.
-fn Earlier.grade_block(self, block: [Line]) -> Text {
+fn Earlier.grade_block(self, block: [Line]) -> List<Text> {
   pipe = block[0]
-  var total = 0, starts = List<Line>()
+  var defects = List<Defect>(), starts = List<Line>()
   for index in 1..block.size {
     line = block[index]
     if line.word(0) == "end" {
       line.check_shapes([:keyword])
       if starts.size > 0 { fail starts[0].mistake(2, "unclosed") }
-      grades = @grades() else panic("a valid pipe has grades")
-      grade = 1 + [1, 2, 3, 4].count(position => grades.int(position) <= total)
-      return "{pipe.word(1)} total={total} grade={grade}"
+      return @pipe_output(pipe, defects)
     }
 
     if not digits.has(line.word(0)[0]) { fail line.stray() }
@@ -144,8 +194,9 @@ fn Earlier.grade_block(self, block: [Line]) -> Text {
     if pipe.word(2) == "down" and moved < 0 { fail line.mistake(0, "order") }
     if pipe.word(2) == "up" and moved > 0 { fail line.mistake(0, "order") }
     code = @code(line.word(1)) else fail line.mistake(1, "undeclared")
+    (keyword, score) = (code.word(0), code.int(2))
     if line.words.size == 2 {
-      total += code.int(2)
+      defects.push(Defect { keyword, low: distance, high: distance, score, amount: score })
       continue
     }
 
@@ -160,7 +211,10 @@ fn Earlier.grade_block(self, block: [Line]) -> Text {
     start = starts.remove(open else fail line.mistake(2, "not-open"))
     if start.word(1) != line.word(1) { fail line.mistake(1, "mismatch") }
     if start.centimetres(0) == distance { fail line.mistake(0, "zero-run") }
-    for _ in 0..(distance - start.centimetres(0)).abs() by 100 { total += code.int(2) }
+    (low, high) = (min(distance, start.centimetres(0)), max(distance, start.centimetres(0)))
+    var amount = 0
+    for _ in low..high by 100 { amount += score }
+    defects.push(Defect { keyword, low, high, score, amount })
   }
 
   fail pipe.mistake(0, "unended")
@@ -185,7 +239,7 @@ pub fn expected_output(log: [u8]) -> Output {
 
     {
       earlier.declare(lines[from])
-      if is_block { grades.push(earlier.grade_block(lines[from..to])) }
+      if is_block { grades.append(earlier.grade_block(lines[from..to])) }
     } catch mistake {
       errors.push(mistake.message)
     }

@@ -67,10 +67,43 @@ pub fn valid_lines(pipes: [SamplePipe]) -> List<Text> {
   lines
 }
 
+// The same log with both kinds rated.
+pub fn rated_lines(pipes: [SamplePipe]) -> List<Text> {
+  peaks: List<Text> = ["peaks service 1 3 4 7", "peaks structural 2 5 9 14"]
+  peaks + valid_lines(pipes)
+}
+
+// Shortens the gaps so that observations often coincide, or fall at the very end of a stretch.
+pub fn SamplePipe.crowded(self) -> SamplePipe {
+  gaps: [Gap; 9] = [0, 0, 1, 1, 49, 50, 98, 99, 100]
+  SamplePipe { ..self, steps: @steps.map(step => Step { ..step, gap: gaps[step.gap % 9] }) }
+}
+
+// Rewrites a valid log as if the camera had gone the other way past the same defects.
+pub fn turned_around(lines: [Text]) -> List<Text> {
+  var turned = List<Text>(), block_start = 0
+  for line in lines {
+    match line.split(' ').list() {
+      ["pipe", id, direction, length] => {
+        turned.push("pipe {id} {if direction == "up" { "down" } else { "up" }} {length}")
+        block_start = turned.size
+      }
+      [distance, name, mark] if distance[0].is_digit() => turned.insert(
+        block_start,
+        "{distance} {name} {if mark[0] == 'S' { "F" } else { "S" }}{mark[1..]}",
+      )
+      [_, _] => turned.insert(block_start, line)
+      else => turned.push(line)
+    }
+  }
+
+  turned
+}
+
 pub const spare_words: List<Text> = [
   "grades", "code", "pipe", "end", "run", "up", "down", "P0", "CR", "DE", "FL", "XX", "S1", "F1",
   "S10", "F10", "S99", "F99", "S01", "F100", "0", "0.00", "1", "01.5", "100", "101", "9999.99",
-  "10000", "1000000", "1.", "#", "\r", "", "service", "OB",
+  "10000", "1000000", "1.", "#", "\r", "", "service", "OB", "peaks", "structural",
 ]
 
 // Positions wrap around, so that any value does something.
