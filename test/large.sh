@@ -51,3 +51,44 @@ code=0
 } | "$PROGRAM" - > out 2> err || code=$?
 [ "$code" = 1 ]
 printf '2:100000001: misplaced\n3:100000006: missing\n4:12: surplus\n' | cmp - out
+
+rated="${header}service RT 1 run\npeaks structural 1 2 3 4\npeaks service 1 2 3 999999\n"
+
+# A million observations in one metre, and a peak that needs more than 32 bits.
+{
+  printf "${rated}pipe crowded down 1\n"
+  awk 'BEGIN { for (n = 0; n < 1000000; n++) printf "0.%02d RT\n", n / 10000 }'
+  yes '1 DE' | head -n 43000000
+  echo end
+} | "$PROGRAM" - > out
+cmp - out <<END
+crowded total=4301000000 grade=5
+crowded structural total=4300000000 mean=4300000000.00 peak=4300000000 at=1.00 grade=5
+crowded service total=1000000 mean=1000000.00 peak=1000000 at=0.00 grade=5
+END
+
+# Both kinds at every centimetre of the longest pipe, under as many runs as can be open.
+{
+  printf "${rated}pipe full up 9999.99\n"
+  seq 99 | sed 's/^/9999.99 DE S/'
+  awk 'BEGIN {
+    for (at = 999999; at >= 0; at--) {
+      printf "%d.%02d DE\n%d.%02d RT\n", at / 100, at % 100, at / 100, at % 100
+    }
+  }'
+  seq 99 | sed 's/^/0 DE F/'
+  echo end
+} | "$PROGRAM" - > out
+cmp - out <<END
+full total=200000000 grade=5
+full structural total=199000000 mean=19900.02 peak=19900 at=0.00 grade=5
+full service total=1000000 mean=100.00 peak=100 at=0.00 grade=4
+END
+
+# A pipe's length costs nothing.
+{
+  printf "$rated"
+  seq 300000 | awk '{ printf "pipe P%d down 9999.99\n0 RT S1\n9999.99 RT F1\nend\n", $1 }'
+} | "$PROGRAM" - > out
+[ "$(wc -l < out)" -eq 900000 ]
+[ "$(grep -c ' service total=10000 mean=1.00 peak=1 at=0.00 grade=2$' out)" -eq 300000 ]
