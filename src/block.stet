@@ -70,7 +70,9 @@ pub fn Block.new(line: PipeLine, thresholds: Thresholds, declarations: Declarati
     survey: Survey.new(line.direction, line.length.value),
     latest_starts: Map(),
     total: 0,
-    raters: CodeKind.all.filter_map(kind => Rater.new(kind, try declarations.peaks(kind))),
+    raters: CodeKind.all.filter_map(
+      kind => Rater.new(kind, try declarations.peaks(kind), line.direction)
+    ),
     code_lines: declarations.code_lines,
   }
 }

@@ -16,7 +16,7 @@ fn peak_of(points: [(Distance, Score)], runs: [(Distance, Distance, Score)] = []
     }
 
     seen.sort_by(item => if is_down { Int(item.distance) } else { -item.distance })
-    var finder = PeakFinder.new()
+    var finder = PeakFinder.new(if is_down { :down } else { :up })
     for item in seen { finder.add(item.distance, item.kind, item.score) }
     found.push(finder.peak().map(peak => "{peak.score} at {peak.at}") else "none")
   }
@@ -59,7 +59,7 @@ test "a run counts in a stretch that holds neither of its ends" {
 }
 
 test "it keeps one stop for each distance in the last metre" {
-  var finder = PeakFinder.new()
+  var finder = PeakFinder.new(:down)
   for step in 0..3000 { finder.add(step / 10, :point, 1) }
   expect finder.stops.size == 100 and finder.peak() == Peak { score: 1000, at: 0 }
 }

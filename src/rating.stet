@@ -1,7 +1,7 @@
 // Rates a pipe by its observations of one kind (R15).
 import ./peak_finder { PeakFinder }
 import ./scoring { CodeKind, Distance, Grade, Score, Thresholds, Total, grade, mean }
-import ./survey { Kind }
+import ./survey { Direction, Kind }
 
 // The mean is in hundredths. There's no `at` if the pipe has no observation of this kind.
 pub data Rating {
@@ -31,8 +31,8 @@ pub type Rater {
   finder: PeakFinder,
 }
 
-pub fn Rater.new(kind: CodeKind, thresholds: Thresholds) -> Rater {
-  Rater { kind, thresholds, total: 0, finder: PeakFinder.new() }
+pub fn Rater.new(kind: CodeKind, thresholds: Thresholds, direction: Direction) -> Rater {
+  Rater { kind, thresholds, total: 0, finder: PeakFinder.new(direction) }
 }
 
 // Takes an observation of this rater's kind, its code's score, and what it adds to a total by R13.
