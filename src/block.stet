@@ -4,9 +4,10 @@ import ./declarations { Declarations }
 import ./diagnostics { Diagnostic, Position }
 import ./rating { Rater, Rating }
 import ./scoring { CodeKind, Grade, Thresholds, Total, grade, run_score }
-import ./statements { CodeLine, ObservationLine, PipeLine }
+import ./statements { CodeLine, ObservationLine, PeaksLine, PipeLine }
 import ./survey { Fault, Observation, RunNumber, Survey, is_nothing_open }
 import ./written_pipe { WrittenPipe }
+import ./written_rating { are_ratings_of, rated_kinds, thresholds_for }
 
 pub data GradedPipe { id: Text, total: Total, grade: Grade, ratings: List<Rating> }
 
@@ -15,7 +16,10 @@ pub GradedPipe is Shown {
 }
 
 pub spec fn GradedPipe.is_right_for(self, pipe: WrittenPipe) -> Bool {
-  @id == pipe.id and @total == pipe.total() and @grade == pipe.grade()
+  @id == pipe.id
+    and @total == pipe.total()
+    and @grade == pipe.grade()
+    and are_ratings_of(@ratings, pipe)
 }
 
 pub type Block {
@@ -26,13 +30,21 @@ pub type Block {
   latest_starts: Map<RunNumber, Position>,  // The MARK of each number's latest S, open or not.
   total: Total,
   raters: List<Rater>,  // One for each kind that had a `peaks` line before this block.
+  peaks_lines: ProofOnly<List<PeaksLine>>,
   code_lines: ProofOnly<List<CodeLine>>,
 }
   // R13: the running total is the sum over all of the block's observations.
   claim @total == @written().total()
+  claim are_raters_of(@raters, @written())
   claim every number: RunNumber {
     if @survey.is_open(number) { @latest_starts.has(number) }
   }
+
+spec fn are_raters_of(raters: [Rater], pipe: WrittenPipe) -> Bool {
+  raters.map(rater => rater.kind) == rated_kinds(pipe) and every rater in raters {
+    rater.pipe == pipe and rater.thresholds == thresholds_for(pipe, rater.kind)
+  }
+}
 
 // Whether each position that this block could report later is from its `pipe` line up to this one.
 pub spec fn Block.reaches_no_further(self, line_number: Int) -> Bool {
@@ -47,20 +59,32 @@ pub spec fn Block.written(self) -> WrittenPipe {
     direction: @survey.direction,
     length: @survey.length,
     thresholds: @thresholds,
+    peaks_lines: @peaks_lines,
     code_lines: @code_lines,
     observations: @survey.accepted,
   }
 }
 
 pub fn Block.new(line: PipeLine, thresholds: Thresholds, declarations: Declarations) -> Block {
-  claim result.opened_at == line.at
-  claim result.written() == WrittenPipe {
+  proved require line.length.value > 0
+  spec pipe = WrittenPipe {
     id: line.id.value,
     direction: line.direction,
     length: line.length.value,
     thresholds,
+    peaks_lines: declarations.peaks_lines,
     code_lines: declarations.code_lines,
     observations: [],
+  }
+
+  claim result.opened_at == line.at
+  claim result.written() == pipe
+
+  var raters = List<Rater>()
+  for kind in [CodeKind.structural, :service] {
+    if declarations.peaks(kind) is some(least) {
+      raters.push(Rater.new(kind, least, line, proof_only(pipe)))
+    }
   }
 
   Block {
@@ -70,11 +94,14 @@ pub fn Block.new(line: PipeLine, thresholds: Thresholds, declarations: Declarati
     survey: Survey.new(line.direction, line.length.value),
     latest_starts: Map(),
     total: 0,
-    raters: CodeKind.all.filter_map(
-      kind => Rater.new(kind, try declarations.peaks(kind), line.direction)
-    ),
+    raters,
+    peaks_lines: declarations.peaks_lines,
     code_lines: declarations.code_lines,
   }
+}
+
+spec fn has_token_at(line: ObservationLine, at: Position) -> Bool {
+  at == line.distance.at or at == line.name.at or at == line.mark?.at
 }
 
 pub fn Block.observe(edit self, line: ObservationLine, declarations: Declarations) {
@@ -84,6 +111,11 @@ pub fn Block.observe(edit self, line: ObservationLine, declarations: Declaration
   spec before = old @written()
   claim succeeds == before.allows(line)
   claim @written() == if succeeds { before.followed_by(line) } else { before }
+  claim @opened_at == old @opened_at
+  claim if fails Diagnostic(error) { has_token_at(line, error.at) }
+  claim every number, start in @latest_starts {
+    (old @latest_starts).get(number) == start or has_token_at(line, start)
+  }
 
   distance = line.distance.value
   @survey.check_distance(distance) catch fault { fail locate(fault, line) }
@@ -101,9 +133,7 @@ pub fn Block.observe(edit self, line: ObservationLine, declarations: Declaration
   }
 
   @total += amount
-  for edit rater in @raters {
-    if rater.kind == code.kind { rater.add(distance, observation.kind, code.score, amount) }
-  }
+  for edit rater in @raters { rater.observe(observation, code, amount) }
 }
 
 pub fn Block.close(self) -> GradedPipe {
@@ -112,7 +142,7 @@ pub fn Block.close(self) -> GradedPipe {
   claim if succeeds { result.is_right_for(@written()) }
 
   @survey.check_closed() catch _ { fail Diagnostic(:unclosed, @earliest_open_start()) }
-  ratings = @raters.map(rater => rater.rating(@survey.length))
+  ratings = @raters.map(rater => rater.rating())
   GradedPipe { id: @id, total: @total, grade: grade(@thresholds, @total), ratings }
 }
 

@@ -39,6 +39,10 @@ pub spec fn may_add_code(earlier: [CodeLine], line: CodeLine) -> Bool {
   line_declaring(earlier, line.name.value) is none and 1 <= line.score.value <= 100
 }
 
+pub spec fn are_scores_in_range(lines: [CodeLine]) -> Bool {
+  every line in lines { 1 <= line.score.value <= 100 }
+}
+
 // R8
 pub spec fn may_add_pipe(grades: GradesLine?, earlier: [PipeLine], line: PipeLine) -> Bool {
   grades is not none
@@ -69,6 +73,7 @@ pub type Declarations {
   claim every name: Text {
     is_as_declared(@codes.get(name), line_declaring(@code_lines, name))
   }
+  claim are_scores_in_range(@code_lines)
   claim every id: Text {
     @pipe_ids.has(id) == @pipe_lines.any(line => line.id.value == id)
   }

@@ -30,6 +30,7 @@ pub type PeakFinder {
 }
   claim @points == @seen.sum(item => item.points) and @weight == @seen.sum(item => item.change)
   claim every item in @seen { item.points >= 0 }
+  claim every stop in @stops.items() { stop.points_before <= @points }
   claim are_latest_stops(@direction, @seen, @stops.items())
   claim match @stops.items().last() {
     some(latest) => is_peak_before(@direction, @seen, latest.distance, @earlier_peak)
@@ -122,10 +123,9 @@ pub fn PeakFinder.peak(self) -> Peak? {
 
   first = try @stops.first()
   last = try @stops.last()
-  proof points_before_are_some(@direction, @seen, first.distance)
-  prove first.points_before <= @points by { prove first.is_right_for(@direction, @seen) }
+  points: Total = @points - first.points_before
   latest = Peak {
-    score: @points - first.points_before + heaviest(@stops, @weight),
+    score: points + heaviest(@stops, @weight),
     at: min(first.distance, last.distance),
   }
 

@@ -61,7 +61,7 @@ pub proof fn run_score_is_symmetric(score: Score, from: Distance, to: Distance) 
 
 // The total for each metre, in hundredths.
 pub fn mean(total: Total, length: Distance) -> Total {
-  require length > 0
+  require length > 0, total <= i128.max_value() / 20_000
 
   (total * 100 * centimetres_per_metre + length / 2) / length
 }

@@ -75,6 +75,7 @@ pub spec fn WrittenLog.followed_by(self, entry: Entry) -> WrittenLog? {
         direction: line.direction,
         length: line.length.value,
         thresholds: thresholds_in((try @grades_line).thresholds),
+        peaks_lines: @peaks_lines,
         code_lines: @code_lines,
         observations: [],
       }

@@ -1,7 +1,7 @@
 // What the spec says of one pipe block as a whole: when it's valid, and its total and grade (R9 to
 // R11, and R13). Only claims use this, and it has to stay apart from the code that it judges.
 import ./declarations { line_declaring }
-import ./statements { CodeLine, ObservationLine }
+import ./statements { CodeLine, ObservationLine, PeaksLine }
 import ./survey {
   Direction, Observation, RunNumber, is_each_allowed, is_nothing_open, may_follow, open_start,
 }
@@ -12,6 +12,7 @@ pub spec data WrittenPipe {
   direction: Direction,
   length: Int,
   thresholds: [Int],
+  peaks_lines: [PeaksLine],
   code_lines: [CodeLine],
   observations: [Observation],
 }
@@ -29,7 +30,11 @@ pub spec fn WrittenPipe.allows(self, line: ObservationLine) -> Bool {
 }
 
 pub spec fn WrittenPipe.followed_by(self, line: ObservationLine) -> WrittenPipe {
-  WrittenPipe { ..self, observations: @observations + [written_observation(line)] }
+  @with_observation(written_observation(line))
+}
+
+pub spec fn WrittenPipe.with_observation(self, next: Observation) -> WrittenPipe {
+  WrittenPipe { ..self, observations: @observations + [next] }
 }
 
 // P1

@@ -64,11 +64,6 @@ spec fn is_heaviest(stops: [Stop], open_weight: Int, weight: Int) -> Bool {
     and (weight == open_weight or any stop in stops { weight == stop.weight_before })
 }
 
-proof fn points_before_are_some(direction: Direction, seen: [Sighting], distance: Int) {
-  require every item in seen { item.points >= 0 }
-  claim points_before(direction, seen, distance) <= seen.sum(item => item.points)
-}
-
 proof fn stops_after_staying(
   direction: Direction,
   seen: [Sighting],
