@@ -78,12 +78,12 @@ pub spec fn WrittenPipe.is_mirror_of(self, other: WrittenPipe) -> Bool {
     and are_mirrored(@length, @observations, other.observations)
 }
 
-spec fn are_mirrored(length: Int, these: [Observation], those: [Observation]) -> Bool {
+pub spec fn are_mirrored(length: Int, these: [Observation], those: [Observation]) -> Bool {
   these.size == those.size
     and every at in 0..these.size { is_mirrored(length, these[at], those[at]) }
 }
 
-spec fn is_mirrored(length: Int, this: Observation, that: Observation) -> Bool {
+pub spec fn is_mirrored(length: Int, this: Observation, that: Observation) -> Bool {
   this.distance == length - that.distance and this.code == that.code and this.kind == that.kind
 }
 
@@ -106,7 +106,7 @@ pub proof fn mirror_is_graded_alike(pipe: WrittenPipe, mirror: WrittenPipe) {
   }
 }
 
-proof fn open_starts_are_mirrored(
+pub proof fn open_starts_are_mirrored(
   length: Int,
   these: [Observation],
   those: [Observation],

@@ -1,11 +1,13 @@
 // What the spec says of a pipe's ratings (R15 and R16). Only claims use this, and it has to stay
 // apart from the code that it judges.
-import ./declarations { line_declaring, peaks_line_for, thresholds_in }
+part proofs/written_rating
+
+import ./declarations { are_scores_in_range, line_declaring, peaks_line_for, thresholds_in }
 import ./rating { Rating }
 import ./scoring { CodeKind }
 import ./statements { CodeLine }
 import ./survey { Observation, open_start }
-import ./written_pipe { WrittenPipe }
+import ./written_pipe { WrittenPipe, amount, are_mirrored, open_starts_are_mirrored }
 
 // A run, or a point if its ends are the same. It doesn't say which way the camera went.
 pub spec data Defect { low: Int, high: Int, score: Int }
@@ -126,4 +128,82 @@ pub spec fn are_ratings_of(ratings: [Rating], pipe: WrittenPipe) -> Bool {
   ratings.map(rating => rating.kind) == rated_kinds(pipe) and every rating in ratings {
     is_rating_of(rating, pipe, thresholds_for(pipe, rating.kind))
   }
+}
+
+// P6: no metre of a pipe scores more than the whole of it.
+pub proof fn peak_is_at_most_total(rating: Rating, pipe: WrittenPipe, thresholds: [Int]) {
+  require is_rating_of(rating, pipe, thresholds), are_scores_in_range(pipe.code_lines)
+  claim rating.peak <= rating.total
+
+  defects = defects_of(pipe, rating.kind)
+  defects_are_sound(pipe.code_lines, rating.kind, pipe.observations)
+  if rating.at is some(at) {
+    score_is_at_most_total(defects, at, heaviest_piece(defects, at - 1, at + 99))
+  }
+}
+
+// No defect is hidden by the peak: the worst metre scores at least as much as any one of them.
+pub proof fn peak_hides_no_defect(
+  rating: Rating,
+  pipe: WrittenPipe,
+  thresholds: [Int],
+  defect: Defect,
+) {
+  require is_rating_of(rating, pipe, thresholds), are_scores_in_range(pipe.code_lines)
+  require defects_of(pipe, rating.kind).has(defect), 0 <= defect.low <= 999_999
+  claim rating.peak >= defect.score
+
+  defects_are_sound(pipe.code_lines, rating.kind, pipe.observations)
+  defect_counts_in_its_stretch(defects_of(pipe, rating.kind), defect)
+}
+
+// P7: a rating depends only on which defects there are, and not on the order that they're seen in.
+pub proof fn same_defects_are_rated_alike(
+  this: Rating,
+  this_pipe: WrittenPipe,
+  that: Rating,
+  that_pipe: WrittenPipe,
+  thresholds: [Int],
+) {
+  require is_rating_of(this, this_pipe, thresholds), is_rating_of(that, that_pipe, thresholds)
+  require this.kind == that.kind, this_pipe.length == that_pipe.length
+  require is_permutation(defects_of(this_pipe, this.kind), defects_of(that_pipe, that.kind))
+  claim this == that
+
+  (these, those) = (defects_of(this_pipe, this.kind), defects_of(that_pipe, that.kind))
+  permutation_sum(these, those, defect => defect.amount())
+  mean_is_unique(this.mean, that.mean, this.total, this_pipe.length)
+  if this.at is some(at) { order_is_ignored(these, those, at) }
+  if that.at is some(at) { order_is_ignored(these, those, at) }
+  prove this.peak == that.peak and this.at == that.at
+}
+
+// P7: mirroring a pipe can change only D.
+pub proof fn mirror_is_rated_alike(
+  rating: Rating,
+  pipe: WrittenPipe,
+  mirror_rating: Rating,
+  mirror: WrittenPipe,
+  thresholds: [Int],
+) {
+  require is_rating_of(rating, pipe, thresholds), is_rating_of(mirror_rating, mirror, thresholds)
+  require mirror.is_mirror_of(pipe), mirror_rating.kind == rating.kind, pipe.length <= 999_999
+  claim mirror_rating == Rating { ..rating, at: mirror_rating.at }
+
+  (defects, length) = (defects_of(pipe, rating.kind), pipe.length)
+  defects_are_mirrored(pipe.code_lines, rating.kind, length, mirror.observations, pipe.observations)
+  mirrored_sums(defects, length, 0, 0)
+  mean_is_unique(rating.mean, mirror_rating.mean, rating.total, length)
+  if rating.at is some(at) { mirrored_score(defects, length, at) }
+  if mirror_rating.at is some(at) { mirrored_score(defects, length, length - 99 - at) }
+  prove mirror_rating.peak == rating.peak
+}
+
+// P8
+pub proof fn totals_add_up(pipe: WrittenPipe) {
+  require pipe.is_paired()
+  claim total_of(defects_of(pipe, :structural)) + total_of(defects_of(pipe, :service))
+    == pipe.total()
+
+  totals_add_up_so_far(pipe, pipe.observations.size)
 }
