@@ -7,6 +7,7 @@ import io
 import system
 import ./block { GradedPipe }
 import ./checker { Checker, Report }
+import ./written_rating { rating_words }
 
 fn check_log(path: Path?) -> Report {
   // Each line that's read is checked once, in turn, and the report waits for the end of the input.
@@ -51,7 +52,15 @@ spec fn listing(report: Report) -> [u8] {
 
 spec fn lines_for(pipe: GradedPipe) -> [u8] {
   "{pipe.id} total={pipe.total} grade={pipe.grade}\n".bytes
-    + pipe.ratings.flat_map(rating => "{pipe.id} {rating}\n".bytes)
+    + pipe.ratings.flat_map(rating => pipe.id.bytes + [' '] + rating_words(rating) + ['\n'])
+}
+
+fn pipe_lines(pipe: GradedPipe) -> Text {
+  claim result == lines_for(pipe)
+
+  var lines = "{pipe}\n"
+  for rating in pipe.ratings { lines.add("{pipe.id} {rating}\n") }
+  lines
 }
 
 fn print_report(report: Report) {
@@ -59,10 +68,7 @@ fn print_report(report: Report) {
   claim if fails { Stdout.flush returned :failed(_) }
 
   io.with_stdout(add => match report {
-    :graded(pipes) => for pipe in pipes {
-      add("{pipe}\n")
-      for rating in pipe.ratings { add("{pipe.id} {rating}\n") }
-    }
+    :graded(pipes) => for pipe in pipes { add(pipe_lines(pipe)) }
     :rejected(diagnostics) => for diagnostic in diagnostics { add("{diagnostic}\n") }
   })
 }

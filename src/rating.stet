@@ -11,8 +11,8 @@ import ./statements { CodeLine, PipeLine }
 import ./survey { Observation, RunNumber, is_each_allowed, may_follow, open_start }
 import ./written_pipe { WrittenPipe }
 import ./written_rating {
-  defects_of, heaviest_piece, is_observed, is_rating_of, is_worst_metre, points_in, score_as,
-  stretch_score, total_of, weight_on,
+  defects_of, heaviest_piece, is_observed, is_rating_of, is_worst_metre, points_in, rating_words,
+  score_as, stretch_score, total_of, two_decimals, weight_on,
 }
 
 // The mean is in hundredths. There's no `at` if the pipe has no observation of this kind.
@@ -27,12 +27,16 @@ pub data Rating {
 
 pub Rating is Shown {
   fn text(self) -> Text {
+    claim result == rating_words(self)
+
     at = if @at is some(distance) { with_two_decimals(distance) } else { "-" }
     "{@kind.name} total={@total} mean={with_two_decimals(@mean)} peak={@peak} at={at} grade={@grade}"
   }
 }
 
 fn with_two_decimals(hundredths: Total) -> Text {
+  claim result == two_decimals(hundredths)
+
   "{hundredths / 100}.{Int(hundredths % 100).zero_pad(2)}"
 }
 

@@ -110,6 +110,22 @@ pub spec fn is_rating_of(rating: Rating, pipe: WrittenPipe, thresholds: [Int]) -
     and rating.grade == 1 + thresholds.count(least => least <= rating.peak)
 }
 
+pub spec fn two_decimals(hundredths: Int) -> [u8] {
+  decimal(hundredths / 100) + ['.'] + zero_padded(hundredths % 100, 2)
+}
+
+// What follows the ID on a rating's line.
+pub spec fn rating_words(rating: Rating) -> [u8] {
+  kind = if rating.kind == :structural { "structural".bytes } else { "service".bytes }
+  at = if rating.at is some(distance) { two_decimals(distance) } else { "-".bytes }
+  kind
+    + " total={rating.total} mean=".bytes
+    + two_decimals(rating.mean)
+    + " peak={rating.peak} at=".bytes
+    + at
+    + " grade={rating.grade}".bytes
+}
+
 // The kinds that had a `peaks` line before the pipe, structural first.
 pub spec fn rated_kinds(pipe: WrittenPipe) -> [CodeKind] {
   if_rated(pipe, :structural) + if_rated(pipe, :service)
