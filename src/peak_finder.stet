@@ -4,7 +4,7 @@ part proofs/peak_finder
 
 import ./scoring { Distance, Score, Total }
 import ./sightings {
-  Sighting, is_before, is_before_piece, is_sighted, score_sighted, weight_sighted,
+  Sighting, is_before, is_before_piece, is_sighted, points_sighted, score_sighted, weight_sighted,
 }
 import ./survey { Direction, Kind }
 
@@ -94,6 +94,8 @@ pub fn PeakFinder.add(edit self, distance: Distance, kind: Kind, score: Score) {
     proof peak_is_left_behind(@direction, @seen, before, distance, @earlier_peak)
     while @stops.first() is some(first) and (distance - first.distance).abs() > reach {
       invariant 0 <= dropped <= before.size and @stops.items() == before[dropped..]
+
+      // Only stops that are out of reach are dropped.
       invariant every at in 0..dropped { not is_in_reach(before[at].distance, distance) }
 
       @stops.pop_front()

@@ -188,10 +188,8 @@ pub proof fn same_defects_are_rated_alike(
 
   (these, those) = (defects_of(this_pipe, this.kind), defects_of(that_pipe, that.kind))
   permutation_sum(these, those, defect => defect.amount())
-  mean_is_unique(this.mean, that.mean, this.total, this_pipe.length)
   if this.at is some(at) { order_is_ignored(these, those, at) }
   if that.at is some(at) { order_is_ignored(these, those, at) }
-  prove this.peak == that.peak and this.at == that.at
 }
 
 // P7: mirroring a pipe can change only D.
@@ -212,7 +210,6 @@ pub proof fn mirror_is_rated_alike(
   mean_is_unique(rating.mean, mirror_rating.mean, rating.total, length)
   if rating.at is some(at) { mirrored_score(defects, length, at) }
   if mirror_rating.at is some(at) { mirrored_score(defects, length, length - 99 - at) }
-  prove mirror_rating.peak == rating.peak
 }
 
 // P8

@@ -72,8 +72,6 @@ proof fn stops_after_staying(
 ) {
   require are_latest_stops(direction, seen, stops), stops.last()?.distance == next.distance
   claim are_latest_stops(direction, seen + [next], stops)
-
-  prove every stop in stops { stop.is_right_for(direction, seen + [next]) }
 }
 
 proof fn stops_after_moving(
@@ -93,21 +91,9 @@ proof fn stops_after_moving(
   require stop.weight_before == seen.sum(item => item.change)
   claim are_latest_stops(direction, seen + [next], stops[dropped..] + [stop])
 
-  kept = stops[dropped..] + [stop]
   prove every earlier in stops { is_before(direction, earlier.distance, next.distance) }
   prove every earlier in stops { earlier.is_right_for(direction, seen + [next]) }
   prove stop.is_right_for(direction, seen + [next])
-  prove every item in seen {
-    if is_in_reach(item.distance, next.distance) {
-      any other in kept { other.distance == item.distance }
-    }
-  } by {
-    if stops.find_where(other => other.distance == item.distance) is some(at) {
-      prove at >= dropped and kept[at - dropped].distance == item.distance
-    }
-  }
-
-  prove kept[kept.size - 1].distance == next.distance
 }
 
 proof fn peak_is_left_behind(
@@ -126,9 +112,6 @@ proof fn peak_is_left_behind(
       if found.is_reached(direction, seen, piece) and is_before_piece(direction, distance, piece) {
         found.is_reached(direction, seen, piece_after(direction, latest.distance))
       }
-    } by {
-      prove weight_sighted(direction, seen, piece)
-        == weight_sighted(direction, seen, piece_after(direction, latest.distance))
     }
   }
 }
@@ -136,25 +119,6 @@ proof fn peak_is_left_behind(
 proof fn earlier_peak_stands(direction: Direction, seen: [Sighting], next: Sighting, peak: Peak?) {
   require is_peak_before(direction, seen, next.distance, peak), next.points >= 0
   claim is_peak_before(direction, seen + [next], next.distance, peak)
-
-  if peak is some(found) {
-    prove every piece: Int {
-      if found.is_reached(direction, seen, piece)
-          and not is_before_piece(direction, next.distance, piece) {
-        found.is_reached(direction, seen + [next], piece)
-      }
-    }
-  }
-
-  prove every from: Int, piece: Int {
-    if is_behind(direction, from, next.distance) and from - 1 <= piece <= from + 99 {
-      is_within(peak, direction, seen + [next], from, piece)
-    }
-  } by {
-    prove is_within(peak, direction, seen, from, piece)
-    prove score_sighted(direction, seen + [next], from, piece)
-      == score_sighted(direction, seen, from, piece)
-  }
 }
 
 // The peak that `PeakFinder.peak` works out from the stops.
@@ -183,16 +147,12 @@ proof fn latest_is_reached(
   require is_latest(direction, seen, stops, weight, peak)
   claim any piece: Int { peak.is_reached(direction, seen, piece) }
 
-  (first, last) = (stops[0].distance, stops[stops.size - 1].distance)
-  prove is_sighted(seen, peak.at)
-  prove points_before(direction, seen, first) + sightings.points_sighted(seen, peak.at)
-    >= seen.sum(item => item.points)
+  last = stops[stops.size - 1].distance
   if stops.first_where(stop => stop.weight_before == weight) is some(stop) {
     prove peak.is_reached(direction, seen, piece_before(direction, stop.distance))
   } else {
     prove weight_sighted(direction, seen, piece_after(direction, last))
       == seen.sum(item => item.change)
-    prove peak.is_reached(direction, seen, piece_after(direction, last))
   }
 }
 
@@ -228,14 +188,8 @@ proof fn latest_bounds(
     from - 1 <= piece <= from + 99
   claim is_within(peak, direction, seen, from, piece)
 
-  (first, last) = (stops[0].distance, stops[stops.size - 1].distance)
-  prove every item in seen {
-    if from <= item.distance <= from + 99 {
-      not is_before(direction, item.distance, first) and peak.at <= item.distance
-    }
-  }
-
-  prove points_before(direction, seen, first) + sightings.points_sighted(seen, from)
+  // The stretch holds nothing from before the first stop, so it has no more points than the peak.
+  prove points_before(direction, seen, stops[0].distance) + points_sighted(seen, from)
     <= seen.sum(item => item.points)
 
   // Nothing opens or closes between a piece and the next stop.

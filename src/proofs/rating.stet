@@ -49,10 +49,7 @@ proof fn open_start_is_passed(pipe: WrittenPipe, number: RunNumber) {
   decreases pipe.observations.size
   claim if open_start(pipe.observations, number) is some(start) { is_passed(pipe, start.distance) }
 
-  if pipe.observations.size > 0 {
-    earlier_are_allowed(pipe)
-    open_start_is_passed(without_last(pipe), number)
-  }
+  if pipe.observations.size > 0 { open_start_is_passed(without_last(pipe), number) }
 }
 
 proof fn all_are_passed(pipe: WrittenPipe, kind: CodeKind) {
@@ -62,7 +59,6 @@ proof fn all_are_passed(pipe: WrittenPipe, kind: CodeKind) {
   claim every defect in defects_of(pipe, kind) { 0 <= defect.low <= defect.high <= pipe.length }
 
   last = pipe.observations.last() else return
-  earlier_are_allowed(pipe)
   all_are_passed(without_last(pipe), kind)
   if last.kind is :finish(number) { open_start_is_passed(without_last(pipe), number) }
 }
@@ -88,11 +84,6 @@ proof fn open_weight_changes(pipe: WrittenPipe, kind: CodeKind, piece: Int, chan
   spec earlier = without_last(pipe)
   claim open_weight(pipe, kind, piece) - open_score(pipe, kind, piece, changed)
     == open_weight(earlier, kind, piece) - open_score(earlier, kind, piece, changed)
-
-  prove every number in 0..100 {
-    number == changed
-      or open_score(pipe, kind, piece, number) == open_score(earlier, kind, piece, number)
-  }
 
   sum_differs_at(
     range_list(0, 100),
@@ -129,10 +120,7 @@ proof fn points_agree(pipe: WrittenPipe, kind: CodeKind, from: Int) {
   decreases pipe.observations.size
   claim points_sighted(sightings_of(pipe, kind), from) == points_in(defects_of(pipe, kind), from)
 
-  if pipe.observations.size > 0 {
-    earlier_are_allowed(pipe)
-    points_agree(without_last(pipe), kind, from)
-  }
+  if pipe.observations.size > 0 { points_agree(without_last(pipe), kind, from) }
 }
 
 spec fn is_open_at(pipe: WrittenPipe, kind: CodeKind, number: RunNumber, distance: Int) -> Bool {
@@ -171,11 +159,7 @@ proof fn open_weight_fits(pipe: WrittenPipe, kind: CodeKind) {
   all_are_passed(pipe, kind)
   weights_agree(pipe, kind, beyond)
   prove weight_on(defects_of(pipe, kind), beyond) == 0
-  prove weight_sighted(pipe.direction, sightings_of(pipe, kind), beyond)
-    == sightings_of(pipe, kind).sum(item => item.change)
   sum_bounds(range_list(1, 100), number => open_score(pipe, kind, beyond, number), 0, 100)
-  prove open_weight(pipe, kind, beyond)
-    == range_list(1, 100).sum(number => open_score(pipe, kind, beyond, number))
 }
 
 // What `Rater.observe` has to know of the next observation.
@@ -216,7 +200,6 @@ proof fn scores_agree(pipe: WrittenPipe, kind: CodeKind, from: Int, piece: Int) 
   points_agree(pipe, kind, from)
   weights_agree(pipe, kind, piece)
   distances_agree(pipe, kind, from)
-  sum_bounds(range_list(0, 100), number => open_score(pipe, kind, piece, number), 0, 0)
 }
 
 proof fn peak_is_worst_metre(pipe: WrittenPipe, kind: CodeKind, peak: Peak?) {
@@ -236,12 +219,9 @@ proof fn peak_is_worst_metre(pipe: WrittenPipe, kind: CodeKind, peak: Peak?) {
     } by {
       piece = heaviest_piece(defects, from - 1, from + 99)
       scores_agree(pipe, kind, from, piece)
-      if -99 <= from <= pipe.length + 1 {
-        prove is_within(found, pipe.direction, seen, from, piece)
-      } else {
-        all_are_passed(pipe, kind)
-        prove points_in(defects, from) == 0 and weight_on(defects, piece) == 0
-      }
+
+      // A stretch that's wholly outside the pipe scores nothing.
+      if not (-99 <= from <= pipe.length + 1) { all_are_passed(pipe, kind) }
     }
 
     prove every piece: Int {

@@ -17,8 +17,6 @@ proof fn defects_are_sound(code_lines: [CodeLine], kind: CodeKind, observations:
 proof fn score_is_at_most_total(defects: [Defect], from: Int, piece: Int) {
   require are_sound(defects)
   claim points_in(defects, from) + weight_on(defects, piece) <= total_of(defects)
-
-  prove every defect in defects { defect.amount() >= defect.score }
 }
 
 proof fn defect_counts_in_its_stretch(defects: [Defect], defect: Defect) {
@@ -39,11 +37,6 @@ proof fn order_is_ignored(these: [Defect], those: [Defect], from: Int) {
   claim is_observed(these, from) == is_observed(those, from)
 
   prove points_in(these, from) == points_in(those, from)
-
-  (this, that) =
-    (heaviest_piece(these, from - 1, from + 99), heaviest_piece(those, from - 1, from + 99))
-  prove weight_on(these, this) == weight_on(those, this)
-  prove weight_on(these, that) == weight_on(those, that)
 }
 
 spec fn mirrored(defects: [Defect], length: Int) -> [Defect] {
