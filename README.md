@@ -20,6 +20,25 @@ Build it with `stet build -o tmp/pipecheck`, and give it a file, or `-` for stan
     7:9: not-open
     rejected
 
+A `peaks` line also rates each later pipe by its worst metre, for structural codes (`code`) or for
+service codes (`service`). That shows whether it needs repair or cleaning, and where:
+
+    $ cat rated.txt
+    grades 5 10 20 40
+    peaks structural 10 40 80 100
+    peaks service 1 2 5 10
+    code XP 100
+    service DE 1 run
+    pipe B2 down 6
+    0 DE S1
+    4.5 XP
+    6 DE F1
+    end
+    $ tmp/pipecheck rated.txt
+    B2 total=106 grade=5
+    B2 structural total=100 mean=16.67 peak=100 at=4.50 grade=5
+    B2 service total=6 mean=1.00 peak=1 at=0.00 grade=2
+
 It exits with 0 for grades, 1 for errors in the log, 2 for wrong arguments or an unreadable file,
 and 3 if its output can't be written. It reads a line at a time, so its memory grows with the longest
 line and the number of codes, pipes and errors, but not with the size of a block. A file that grows
@@ -30,8 +49,9 @@ The proofs follow a log from the bytes of each line to what's printed. They assu
 and that memory doesn't run out.
 
 - **A log is graded exactly when it's valid** (src/checker.stet). Each pipe then gets its own ID,
-  total and grade, in file order, and no pipe or observation is left out. src/written_log.stet and
-  src/written_pipe.stet say what's valid and what the totals are, so read those beside SPEC.md.
+  total, grade and ratings, in file order, and no pipe or observation is left out.
+  src/written_log.stet, src/written_pipe.stet and src/written_rating.stet say what's valid and what
+  the totals and ratings are, so read those beside SPEC.md.
 - **P5.** Any other log gets at least one error and no grades. Errors come in position order, with
   at most one for a line, and no later line takes one back (src/checker.stet).
 - **The command** opens a log only if it has exactly one argument, and takes standard input just
@@ -44,8 +64,8 @@ and that memory doesn't run out.
   metres become the right centimetres, so `5.1` is 510 and `5.01` is 501 (src/shapes.stet). The first
   token picks the statement by R1, and its parser gives just R4's error, or else just what the tokens
   say (src/statements.stet).
-- **Declarations** are accepted exactly by R6 to R8. An accepted line is stored as written, and
-  changes no earlier code or threshold. A refused one declares nothing (src/declarations.stet).
+- **Declarations** are accepted exactly by R6 to R8 and R14. An accepted line is stored as written,
+  and changes no earlier code or threshold. A refused one declares nothing (src/declarations.stet).
 - **P1.** Observations are accepted exactly when their distances are in range and in order, and their
   runs pair up. That holds of a list (src/survey.stet), and of a block as the command reads it
   (src/block.stet).
@@ -56,8 +76,17 @@ and that memory doesn't run out.
   (src/block.stet), and each adds at least its code's score (src/written_pipe.stet).
 - **P4** (src/written_pipe.stet). Mirroring a pipe's observations changes neither its total, nor its
   grade, nor whether it meets P1.
+- **R15 and R16** (src/block.stet and src/rating.stet). A pipe gets one rating for each kind that had
+  a `peaks` line before it, structural first. Its total, mean, peak, place and grade are the spec's,
+  and are printed in the spec's form. The claims weigh a bundle one centimetre of pipe at a time.
+- **P6** (src/written_rating.stet). The stretch at D scores P, and no stretch scores more, at
+  whichever centimetre it begins. P is never above T, nor below the code score of any one defect of
+  its kind.
+- **P7** (src/written_rating.stet). Two pipes of one length with the same points and runs, in any
+  order, get the same ratings from the same thresholds. Mirroring a pipe can change only D.
+- **P8** (src/written_rating.stet). The structural and service totals add up to the pipe's total.
 - Nothing in the program's own code can panic, apart from a running count or total overflowing.
-  Lines are counted in 64 bits, and totals in 128.
+  Lines and observations are counted in 64 bits, and totals in 128.
 
 ## Only tested
 - Which errors a rejected log gets: their words and exact positions, beyond what the parsers give
@@ -66,9 +95,12 @@ and that memory doesn't run out.
 - That the argument becomes the right path, and that the lines read are the whole input, split at
   each LF. The whole command is compared with the model on generated and awkward bytes
   (src/main.tests).
+- That a log which is rewritten backward, with its starts and finishes swapped, has the same points
+  and runs, and so gives the same output (src/main.tests).
 - The words on standard error, and which failure gets 2, 3 or 141 (src/main.tests and test/run.sh).
-- Odd paths and very large logs, on the built program (test/). Memory is only measured by hand.
+- Odd paths and very large logs, on the built program (test/). A rating keeps at most 100 distances
+  (src/peak_finder.tests). Time and memory are only measured by hand.
 
 ## Checked at run time
 - The program can read only the file that its argument names (package.stet).
-- An overflow of the line count or of a total would stop it with a panic, and not give a wrong answer.
+- An overflow of a count or of a total would stop it with a panic, and not give a wrong answer.
