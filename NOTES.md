@@ -1,23 +1,30 @@
 # Notes
 
 ## Open questions about the spec
-None.
+- **R17: what of a run that starts just where the camera stopped,** as in `5 DE S1` and then
+  `abandon 5`? The ticket says that open runs are no error, but this one would finish where it starts,
+  which rule 1 below doesn't allow. It would also score nothing, so the very defect that stopped the
+  camera could leave a pipe at grade 1. Here it's `zero-run` at the `abandon` line's DISTANCE, and the
+  inspector can write it as a point, `5 DE`. Should it be scored as a point without asking?
 
 ## Rules that must always hold
 1. A pipe is graded exactly when its distances are in range and in order, and its runs pair up (P1).
+   `abandon` counts as a finish for each open run (R17).
 2. A pipe's grade is 1 plus the number of thresholds that its total reaches, so a worse pipe never
    gets a better grade (P2).
 3. A run counts for every metre that it has begun and no more, and totals are exact (P3, R13).
 4. A pipe gets the same total and grade whichever way the camera went (P4).
 5. I get grades or errors, never both, whatever is in the file (P5).
 6. Each error points at the line and column that I have to correct, and one mistake in a block
-   doesn't set off others (R1 to R12, and R14).
+   doesn't set off others (R1 to R12, R14 and R17).
 7. My files are never changed, and nothing is read but the log that I named.
 8. The peak is the pipe's true worst metre: the stretch at D scores P, and no stretch scores more,
    wherever it might begin. P is never above T (P6).
 9. The same defects get the same lines whichever way the camera went. Mirroring a pipe can change
    only D (P7).
 10. A pipe's structural and service totals add up to its total (P8).
+11. A pipe's lines say `abandoned` exactly when its block was closed by `abandon` (P9).
+12. A log without an `abandon` line gets the answers that it got before there was one (P10).
 
 ## Other rules that a user would notice
 - There are no options. Any one argument but `-` is a path, even `--help`.
