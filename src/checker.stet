@@ -101,7 +101,7 @@ pub fn Checker.add_line(edit self, line: [u8]) {
   @entries = proof_only(@entries + [entry_in(line_tokens)])
   first = line_tokens.first() else return
   statement = Statement.picked_by(first)
-  if statement == :pipe { @place.abandon_block(edit @diagnostics) }
+  if statement == :pipe { @place.leave_unended(edit @diagnostics) }
 
   if @place is not :skipping {
     @place.apply(statement, line_tokens, edit @declarations, edit @pipes) catch diagnostic {
@@ -124,12 +124,12 @@ pub fn Checker.finish(take self) -> Report {
       errors.size > 0 and (old @diagnostics).is_prefix_of(errors) and is_in_line_order(errors)
   }
 
-  @place.abandon_block(edit @diagnostics)
+  @place.leave_unended(edit @diagnostics)
   if @diagnostics.is_empty() { :graded(@pipes) } else { :rejected(@diagnostics) }
 }
 
 // Leaves the current block, if there is one, without its `end`.
-fn Place.abandon_block(edit self, edit diagnostics: List<Diagnostic>) {
+fn Place.leave_unended(edit self, edit diagnostics: List<Diagnostic>) {
   if self is :inside(open) { diagnostics.push(Diagnostic(:unended, open.opened_at)) }
   self = :outside
 }
