@@ -1,18 +1,29 @@
 // An open pipe block. It checks and scores each observation, and gives each error its position (R9
-// to R11, R13 and R15).
+// to R11, R13, R15 and R17).
 import ./declarations { Declarations }
 import ./diagnostics { Diagnostic, Position }
 import ./rating { Rater, Rating }
-import ./scoring { CodeKind, Grade, Thresholds, Total, grade, run_score }
-import ./statements { CodeLine, ObservationLine, PeaksLine, PipeLine }
-import ./survey { Fault, Observation, RunNumber, Survey, is_nothing_open }
+import ./scoring { CodeKind, Distance, Grade, Thresholds, Total, grade, run_score }
+import ./statements { CodeLine, Field, ObservationLine, PeaksLine, PipeLine }
+import ./survey { Fault, Kind, Observation, RunNumber, Survey, is_nothing_open }
 import ./written_pipe { WrittenPipe }
 import ./written_rating { are_ratings_of, rated_kinds, thresholds_for }
 
-pub data GradedPipe { id: Text, total: Total, grade: Grade, ratings: List<Rating> }
+pub data GradedPipe {
+  id: Text,
+  total: Total,
+  grade: Grade,
+  ratings: List<Rating>,
+  is_abandoned: Bool,
+}
+
+// What each of the pipe's lines ends with.
+pub fn GradedPipe.ending(self) -> Str {
+  if @is_abandoned { " abandoned" } else { "" }
+}
 
 pub GradedPipe is Shown {
-  fn text(self) -> Text { "{@id} total={@total} grade={@grade}" }
+  fn text(self) -> Text { "{@id} total={@total} grade={@grade}{@ending()}" }
 }
 
 pub spec fn GradedPipe.is_right_for(self, pipe: WrittenPipe) -> Bool {
@@ -143,7 +154,35 @@ pub fn Block.close(self) -> GradedPipe {
 
   @survey.check_closed() catch _ { fail Diagnostic(:unclosed, @earliest_open_start()) }
   ratings = @raters.map(rater => rater.rating())
-  GradedPipe { id: @id, total: @total, grade: grade(@thresholds, @total), ratings }
+  GradedPipe {
+    id: @id,
+    total: @total,
+    grade: grade(@thresholds, @total),
+    ratings,
+    is_abandoned: false,
+  }
+}
+
+// Closes the block where the camera stopped. Each open run finishes as if it had an F line there.
+pub fn Block.abandon(
+  edit self,
+  distance: Field<Distance>,
+  declarations: Declarations,
+) -> GradedPipe {
+  proved require declarations.code_lines == @written().code_lines
+
+  at = distance.at
+  @survey.check_distance(distance.value) catch fault {
+    fail Diagnostic(if fault == :range { :range } else { :order }, at)
+  }
+
+  for number in 1..100 {
+    code = @survey.open_code(number) else continue
+    mark = Field<Kind> { value: :finish(number), at }
+    @observe(ObservationLine { distance, name: Field { value: code, at }, mark }, declarations)
+  }
+
+  GradedPipe { ..@close(), is_abandoned: true }
 }
 
 fn Block.earliest_open_start(self) -> Position {

@@ -1,8 +1,9 @@
 import ./statements { parse_code, parse_observation, parse_pipe }
 import ./tokens { tokenize }
 
-// Returns the grade or the error of a 30 m pipe. Its first observation is line 1.
-fn outcome(direction: Str, lines: [Str]) -> Text {
+// Returns the grade or the error of a 30 m pipe. Its first observation is line 1. If it's
+// abandoned, that distance is in centimetres, at column 9 of the line after the last observation.
+fn outcome(direction: Str, lines: [Str], abandoned_at: Distance? = none) -> Text {
   var declarations = Declarations.new()
   for line in ["code CR 3", "code DE 2 run", "code FL 1 run"] {
     declarations.add_code(parse_code(tokenize(line, 0)))
@@ -14,6 +15,11 @@ fn outcome(direction: Str, lines: [Str]) -> Text {
     block.observe(parse_observation(tokenize(line, index + 1)), declarations) catch diagnostic {
       return diagnostic.text()
     }
+  }
+
+  if abandoned_at is some(value) {
+    distance = Field { value, at: Position { line: lines.size + 1, column: 9 } }
+    return block.abandon(distance, declarations).text() catch diagnostic { diagnostic.text() }
   }
 
   block.close().text() catch diagnostic { diagnostic.text() }
@@ -53,4 +59,29 @@ test "R11: unclosed is at the earliest start that's still open" {
   expect outcome("down", ["1 DE S9", "2 DE S2"]) == "1:6: unclosed"
   expect outcome("down", ["1 DE S1", "2  DE S2", "3 DE S3", "4 DE F1"]) == "2:7: unclosed"
   expect outcome("down", ["1 DE S1", "2 DE S2", "3 DE F1", "4 DE S1"]) == "2:6: unclosed"
+}
+
+test "R17: each open run finishes where the camera stopped" {
+  expect outcome("down", ["1.5 CR", "2 DE S1"], abandoned_at: 501) == "P total=11 grade=3 abandoned"
+  expect outcome("up", ["20 DE S99", "19 FL S1", "18 DE S2", "17 DE F2"], abandoned_at: 1700)
+    == "P total=10 grade=3 abandoned"
+}
+
+test "R17: a block with no observations may be abandoned anywhere in the pipe" {
+  expect outcome(each("down", "up"), [], abandoned_at: each(0, 1, 3000))
+    == "P total=0 grade=1 abandoned"
+}
+
+test "R17: the distance is checked for range, then order, and then against the open runs" {
+  expect outcome("down", [], abandoned_at: 3001) == "1:9: range"
+  expect outcome("up", ["5 DE S1"], abandoned_at: 3001) == "2:9: range"
+  expect outcome("up", ["5 CR"], abandoned_at: 501) == "2:9: order"
+  expect outcome("down", ["4 DE S1", "5 CR"], abandoned_at: 400) == "3:9: order"
+}
+
+test "R17: a run that starts where the camera stopped is zero-run, and isn't scored as nothing" {
+  expect outcome(each("down", "up"), ["5 DE S1"], abandoned_at: 500) == "2:9: zero-run"
+  expect outcome("down", ["1 DE S1", "5 FL S2"], abandoned_at: 500) == "3:9: zero-run"
+  expect outcome("down", ["5 DE S1"], abandoned_at: 501) == "P total=2 grade=1 abandoned"
+  expect outcome("down", ["5 DE"], abandoned_at: 500) == "P total=2 grade=1 abandoned"
 }

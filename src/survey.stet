@@ -163,3 +163,6 @@ pub fn Survey.check_closed(self) {
 }
 
 pub fn Survey.is_open(self, number: RunNumber) -> Bool { @open_runs.has(number) }
+
+// The code of the run that's open under this number, if there is one.
+pub fn Survey.open_code(self, number: RunNumber) -> Text? { @open_runs.get(number)?.code }
