@@ -110,8 +110,8 @@ pub fn Checker.add_line(edit self, line: [u8]) {
     }
   }
 
-  // Even a wrong or a skipped `end` closes the block.
-  if statement == :end { @place = :outside }
+  // Even a wrong or a skipped `end` or `abandon` closes the block.
+  if statement == :end or statement == :abandon { @place = :outside }
 }
 
 pub fn Checker.finish(take self) -> Report {
@@ -128,7 +128,7 @@ pub fn Checker.finish(take self) -> Report {
   if @diagnostics.is_empty() { :graded(@pipes) } else { :rejected(@diagnostics) }
 }
 
-// Leaves the current block, if there is one, without its `end`.
+// Leaves the current block, if there is one, without its `end` or `abandon`.
 fn Place.leave_unended(edit self, edit diagnostics: List<Diagnostic>) {
   if self is :inside(open) { diagnostics.push(Diagnostic(:unended, open.opened_at)) }
   self = :outside
@@ -192,6 +192,10 @@ fn Place.apply(
       :inside(open) = self else fail Diagnostic(:misplaced, at)
       statements.parse_end(line_tokens)
       pipes.push(open.close())
+    }
+    :abandon => {
+      :inside(open) = edit self else fail Diagnostic(:misplaced, at)
+      pipes.push(open.abandon(statements.parse_abandon(line_tokens), declarations))
     }
   }
 }

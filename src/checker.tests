@@ -3,7 +3,7 @@ import ./model
 import ./sample_logs { Damage, SamplePipe, damaged, rated_lines, spare_words, valid_lines }
 
 fn printed_for(pipe: GradedPipe) -> Text {
-  pipe.text() + pipe.ratings.map(rating => ", {pipe.id} {rating}").join("")
+  pipe.text() + pipe.ratings.map(rating => ", {pipe.id} {rating}{pipe.ending()}").join("")
 }
 
 // Returns the lines that would be printed for a log, with commas between them.
@@ -80,6 +80,14 @@ test "R12: an error at end closes the block" {
     == "4:6: unclosed, 6:1: misplaced"
   expect outcome([grades, "code DE 1 run", "pipe A up 1", "1 DE S1", "end x", "end"])
     == "5:5: surplus, 6:1: misplaced"
+}
+
+test "R12: an abandon line closes the block, however that's written, and even if it's skipped" {
+  expect outcome([grades, "pipe A up 1", "abandon", "end"]) == "3:8: missing, 4:1: misplaced"
+  expect outcome([grades, "pipe A up 1", "abandon 1", "abandon x"]) == "4:1: misplaced"
+  expect outcome([grades, "pipe", "y", "abandon", "y"]) == "2:5: missing, 5:1: unknown-word"
+  expect outcome([grades, "code DE 1 run", "pipe A up 1", "1 DE S1", "abandon 1", "end"])
+    == "5:9: zero-run, 6:1: misplaced"
 }
 
 test "runs and distances don't carry over to the next block" {

@@ -59,7 +59,7 @@ fn pipe_lines(pipe: GradedPipe) -> Text {
   claim result == lines_for(pipe)
 
   var lines = "{pipe}\n"
-  for rating in pipe.ratings { lines.add("{pipe.id} {rating}\n") }
+  for rating in pipe.ratings { lines.add("{pipe.id} {rating}{pipe.ending()}\n") }
   lines
 }
 

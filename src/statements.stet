@@ -6,7 +6,7 @@ import ./shapes
 import ./survey { Direction, Kind }
 import ./tokens { Token }
 
-pub type Statement = grades | peaks | code | service | pipe | observation | end
+pub type Statement = grades | peaks | code | service | pipe | observation | end | abandon
 
 pub fn Statement.picked_by(first: Token) -> Statement? {
   // R1
@@ -17,6 +17,7 @@ pub fn Statement.picked_by(first: Token) -> Statement? {
   claim (result == :service) == (first.bytes == "service")
   claim (result == :pipe) == (first.bytes == "pipe")
   claim (result == :end) == (first.bytes == "end")
+  claim (result == :abandon) == (first.bytes == "abandon")
 
   if first.bytes.first() is some(byte) and byte.is_digit() { return :observation }
   match first.bytes {
@@ -26,6 +27,7 @@ pub fn Statement.picked_by(first: Token) -> Statement? {
     "service" => :service
     "pipe" => :pipe
     "end" => :end
+    "abandon" => :abandon
     else => none
   }
 }
@@ -223,4 +225,19 @@ pub fn parse_end(tokens: [Token]) {
   }
 
   check_count(tokens, least: 1, most: 1)
+}
+
+// abandon DISTANCE
+pub fn parse_abandon(tokens: [Token]) -> Field<Distance> {
+  require tokens.size > 0
+  claim if form_error(tokens, [:keyword, :metres], optional: 0) is some(error) {
+    fails error
+  } else {
+    succeeds
+  }
+
+  claim if succeeds { result.is_from(tokens[1], shapes.distance(tokens[1].bytes)) }
+
+  check_count(tokens, least: 2, most: 2)
+  field(tokens[1], shapes.distance)
 }

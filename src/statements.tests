@@ -11,6 +11,7 @@ fn parsed(line: Str) -> Text {
     :pipe => _ = parse_pipe(line_tokens)
     :observation => _ = parse_observation(line_tokens)
     :end => parse_end(line_tokens)
+    :abandon => _ = parse_abandon(line_tokens)
   } catch diagnostic {
     return diagnostic.text()
   }
@@ -73,4 +74,12 @@ test "R4: a peaks line has a kind and four numbers" {
   expect parsed("peaks x 1 2 3 4 5 6") == "1:17: surplus"
   expect parsed("peaks Service x 2 3 4") == "1:7: malformed"
   expect parsed("peaks service 1 2 3 1000000") == "1:21: malformed"
+}
+
+test "R4: an abandon line has one distance" {
+  expect parse_abandon(tokenize("abandon 05.1", 1)).value == 510
+  expect parsed("abandon # 5") == "1:8: missing"
+  expect parsed("abandon x CR") == "1:11: surplus"
+  expect parsed("abandon {each("5.001", "10000", "5.", "-1", "CR")}") == "1:9: malformed"
+  expect picked(each("Abandon", "abandoned")) == none
 }

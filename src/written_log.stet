@@ -15,6 +15,7 @@ pub spec type Entry =
   | pipe(PipeLine)
   | observation(ObservationLine)
   | end
+  | abandon(distance: Int)
   | wrong
 
 pub spec fn entry_in(tokens: [Token]) -> Entry {
@@ -35,6 +36,11 @@ pub spec fn entry_in(tokens: [Token]) -> Entry {
       :wrong
     }
     :end => if statements.parse_end(tokens) succeeds { :end } else { :wrong }
+    :abandon => if statements.parse_abandon(tokens) returns distance {
+      :abandon(distance.value)
+    } else {
+      :wrong
+    }
   }
 }
 
