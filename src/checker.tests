@@ -1,6 +1,8 @@
 import ./diagnostics { Problem }
 import ./model
-import ./sample_logs { Damage, SamplePipe, damaged, rated_lines, spare_words, valid_lines }
+import ./sample_logs {
+  Damage, SamplePipe, cut_short, damaged, rated_lines, spare_words, valid_lines,
+}
 
 fn printed_for(pipe: GradedPipe) -> Text {
   pipe.text() + pipe.ratings.map(rating => ", {pipe.id} {rating}{pipe.ending()}").join("")
@@ -120,6 +122,18 @@ test "matches the model on rated logs" (pipes: List<SamplePipe>, damages: List<D
   }
 }
 
+test "matches the model on abandoned logs" (
+  samples: List<(SamplePipe, u8?)>,
+  damages: List<Damage>,
+) {
+  (pipes, cuts) = (samples.map(sample => sample.0), samples.map(sample => sample.1))
+  _ = outcome_checked_by_model(cut_short(rated_lines(pipes.map(pipe => pipe.crowded())), cuts))
+  lines = cut_short(rated_lines(pipes), cuts)
+  for count in 0..=min(damages.size, 2) {
+    _ = outcome_checked_by_model(damaged(lines, damages[..count]))
+  }
+}
+
 test "matches the model on every small slip in one log, which between them give every error" {
   log: List<Text> = [
     grades,
@@ -142,6 +156,10 @@ test "matches the model on every small slip in one log, which between them give 
     "1 DE F99",
     "0 FL",
     "end",
+    "pipe P2 down 100",
+    "0 DE S99",
+    "1 FL S1",
+    "abandon 01.5",
   ]
 
   var slips = List<Damage>()

@@ -3,7 +3,9 @@ import system { FakeEnv, FakeStdin, FakeStdout }
 import unix { FakeStderr }
 import server/scenarios { CommandResult, read_file, run_command, write_file }
 import ./model
-import ./sample_logs { Damage, SamplePipe, damaged, rated_lines, turned_around, valid_lines }
+import ./sample_logs {
+  Damage, SamplePipe, cut_short, damaged, rated_lines, turned_around, valid_lines,
+}
 
 fn with_tool(scene: fn()) { scenarios.run(main, autostart: false, scene) }
 
@@ -179,18 +181,30 @@ test "P7: the camera's direction changes nothing, and mirroring only D" (samples
   })
 }
 
+test "P4 and P7: mirroring an abandoned pipe changes only D" (pipe: SamplePipe, cut: u8)
+    with scenarios {
+  with_tool(() => {
+    original = run_command("-", cut_short(rated_lines([pipe]), [cut]).join("\n"))
+    expect original.stdout.count(" abandoned\n") == 3 or original.stdout.ends_with(":9: zero-run\n")
+
+    mirror = run_command("-", cut_short(rated_lines([pipe.mirrored()]), [cut]).join("\n"))
+    expect without_places(mirror.stdout) == without_places(original.stdout)
+  })
+}
+
 fn is_number_after(word: Str, prefix: Str) -> Bool {
   word.strip_prefix(prefix)?.parse_digits(10) is not none
 }
 
 fn is_grade_line(line: Str) -> Bool {
-  line.split(' ').list() is [_, total, grade]
+  line.trim_suffix(" abandoned").split(' ').list() is [_, total, grade]
     and is_number_after(total, "total=")
     and is_number_after(grade, "grade=")
 }
 
 fn is_rating_line(line: Str) -> Bool {
-  line.split(' ').list() is [_, "structural" | "service", total, _, peak, _, grade]
+  line.trim_suffix(" abandoned").split(' ').list()
+      is [_, "structural" | "service", total, _, peak, _, grade]
     and is_number_after(total, "total=")
     and is_number_after(peak, "peak=")
     and is_number_after(grade, "grade=")
@@ -230,9 +244,10 @@ test "P5: so does a damaged log" (
   damages: List<Damage>,
   stray_bytes: List<(u16, u8)>,
   is_rated: Bool,
+  cuts: List<u8?>,
 ) with scenarios {
   lines = if is_rated { rated_lines(pipes) } else { valid_lines(pipes) }
-  var input = damaged(lines, damages).join("\n").into_bytes()
+  var input = damaged(cut_short(lines, cuts), damages).join("\n").into_bytes()
   for (position, byte) in stray_bytes { input.insert(position % (input.size + 1), byte) }
   with_tool(() => expect_grades_or_diagnostics(input))
 }

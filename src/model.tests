@@ -76,7 +76,8 @@ fn Line.check_shapes(self, shapes: [Shape], optional: Int = 0) {
 
 // R1 and R2, for a line that isn't one of the statements allowed where it is.
 fn Line.stray(self) -> Mistake {
-  is_known = digits.has(@word(0)[0]) or @word(0) is "grades" | "peaks" | "code" | "service" | "end"
+  is_known = digits.has(@word(0)[0])
+    or @word(0) is "grades" | "peaks" | "code" | "service" | "end" | "abandon"
   @mistake(0, if is_known { "misplaced" } else { "unknown-word" })
 }
 
@@ -124,6 +125,13 @@ fn Earlier.declare(edit self, line: Line) {
 
 // A point, which begins and ends at one distance, or a run. `keyword` declared its code.
 data Defect { keyword: Text, low: Int, high: Int, score: Int, amount: Int }
+
+fn run_between(code: Line, from: Int, to: Int) -> Defect {
+  (low, high, score) = (min(from, to), max(from, to), code.int(2))
+  var amount = 0
+  for _ in low..high by 100 { amount += score }
+  Defect { keyword: code.word(0), low, high, score, amount }
+}
 
 // R16. A longer piece of pipe is covered by no more runs than each of its centimetres is.
 fn stretch_score(defects: [Defect], begin: Int) -> Int {
@@ -174,7 +182,18 @@ fn Earlier.pipe_output(self, pipe: Line, defects: [Defect]) -> List<Text> {
   output
 }
 
-// Takes a block from its valid `pipe` line through its `end`, if it has one.
+// R9, for the word at `position` in one of a block's lines.
+fn checked_distance(block: [Line], index: Int, position: Int) -> Int {
+  (pipe, line) = (block[0], block[index])
+  distance = line.centimetres(position)
+  if distance > pipe.centimetres(3) { fail line.mistake(position, "range") }
+  moved = if index == 1 { 0 } else { distance - block[index - 1].centimetres(0) }
+  if pipe.word(2) == "down" and moved < 0 { fail line.mistake(position, "order") }
+  if pipe.word(2) == "up" and moved > 0 { fail line.mistake(position, "order") }
+  distance
+}
+
+// Takes a block from its valid `pipe` line through its `end` or `abandon`, if it has one.
 fn Earlier.grade_block(self, block: [Line]) -> List<Text> {
   pipe = block[0]
   var defects = List<Defect>(), starts = List<Line>()
@@ -186,13 +205,21 @@ fn Earlier.grade_block(self, block: [Line]) -> List<Text> {
       return @pipe_output(pipe, defects)
     }
 
+    if line.word(0) == "abandon" {
+      line.check_shapes([:keyword, :metres])
+      stop = checked_distance(block, index, 1)
+      for start in starts {
+        if start.centimetres(0) == stop { fail line.mistake(1, "zero-run") }
+        code = @code(start.word(1)) else panic("an open run's code is declared")
+        defects.push(run_between(code, start.centimetres(0), stop))
+      }
+
+      return @pipe_output(pipe, defects).map(output => "{output} abandoned")
+    }
+
     if not digits.has(line.word(0)[0]) { fail line.stray() }
     line.check_shapes([:metres, :name, :mark], optional: 1)
-    distance = line.centimetres(0)
-    if distance > pipe.centimetres(3) { fail line.mistake(0, "range") }
-    moved = if index == 1 { 0 } else { distance - block[index - 1].centimetres(0) }
-    if pipe.word(2) == "down" and moved < 0 { fail line.mistake(0, "order") }
-    if pipe.word(2) == "up" and moved > 0 { fail line.mistake(0, "order") }
+    distance = checked_distance(block, index, 0)
     code = @code(line.word(1)) else fail line.mistake(1, "undeclared")
     (keyword, score) = (code.word(0), code.int(2))
     if line.words.size == 2 {
@@ -211,10 +238,7 @@ fn Earlier.grade_block(self, block: [Line]) -> List<Text> {
     start = starts.remove(open else fail line.mistake(2, "not-open"))
     if start.word(1) != line.word(1) { fail line.mistake(1, "mismatch") }
     if start.centimetres(0) == distance { fail line.mistake(0, "zero-run") }
-    (low, high) = (min(distance, start.centimetres(0)), max(distance, start.centimetres(0)))
-    var amount = 0
-    for _ in low..high by 100 { amount += score }
-    defects.push(Defect { keyword, low, high, score, amount })
+    defects.push(run_between(code, start.centimetres(0), distance))
   }
 
   fail pipe.mistake(0, "unended")
@@ -232,7 +256,7 @@ pub fn expected_output(log: [u8]) -> Output {
     // A block reaches equally far whether or not it has an error.
     is_block = lines[from].word(0) == "pipe"
     var to = from + 1
-    while is_block and to < lines.size and lines[to - 1].word(0) != "end" {
+    while is_block and to < lines.size and lines[to - 1].word(0) is not "end" | "abandon" {
       if lines[to].word(0) == "pipe" { break }
       to += 1
     }

@@ -100,10 +100,33 @@ pub fn turned_around(lines: [Text]) -> List<Text> {
   turned
 }
 
+// Abandons the blocks of a valid log that have a cut. The camera stops in place of the observation
+// that the cut picks, or at the far manhole. A run may start just there, which is an error.
+pub fn cut_short(lines: [Text], cuts: [u8?]) -> List<Text> {
+  var kept = List<Text>(), block_start = 0, block_count = 0, far_end = ""
+  for line in lines {
+    if line == "end" and cuts.get(block_count - 1) is some(some(cut)) {
+      at = block_start + cut % (kept.size - block_start + 1)
+      stop = if at < kept.size { "abandon {kept[at].cut(' ').0}" } else { "abandon {far_end}" }
+      kept.truncate(at)
+      kept.push(stop)
+      continue
+    }
+
+    kept.push(line)
+    if line.split(' ').list() is ["pipe", _, direction, length] {
+      (block_start, block_count) = (kept.size, block_count + 1)
+      far_end = if direction == "up" { "0" } else { length }
+    }
+  }
+
+  kept
+}
+
 pub const spare_words: List<Text> = [
   "grades", "code", "pipe", "end", "run", "up", "down", "P0", "CR", "DE", "FL", "XX", "S1", "F1",
   "S10", "F10", "S99", "F99", "S01", "F100", "0", "0.00", "1", "01.5", "100", "101", "9999.99",
-  "10000", "1000000", "1.", "#", "\r", "", "service", "OB", "peaks", "structural",
+  "10000", "1000000", "1.", "#", "\r", "", "service", "OB", "peaks", "structural", "abandon",
 ]
 
 // Positions wrap around, so that any value does something.
