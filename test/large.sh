@@ -92,3 +92,22 @@ END
 } | "$PROGRAM" - > out
 [ "$(wc -l < out)" -eq 900000 ]
 [ "$(grep -c ' service total=10000 mean=1.00 peak=1 at=0.00 grade=2$' out)" -eq 300000 ]
+
+# The longest pipe, abandoned at its far end with as many runs as can be open.
+{
+  printf "${rated}pipe open up 9999.99\n"
+  seq 99 | sed 's/^/9999.99 DE S/'
+  echo 'abandon 0'
+} | "$PROGRAM" - > out
+cmp - out <<END
+open total=99000000 grade=5 abandoned
+open structural total=99000000 mean=9900.01 peak=9900 at=0.00 grade=5 abandoned
+open service total=0 mean=0.00 peak=0 at=- grade=1 abandoned
+END
+
+# A million abandoned pipes.
+{
+  printf "$header"
+  seq 1000000 | awk '{ printf "pipe P%d down 9\n0 DE S%d\nabandon 1.01\n", $1, $1 % 99 + 1 }'
+} | "$PROGRAM" - > out
+seq 1000000 | sed 's/.*/P& total=200 grade=4 abandoned/' | cmp - out
