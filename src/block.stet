@@ -1,12 +1,14 @@
 // An open pipe block. It checks and scores each observation, and gives each error its position (R9
 // to R11, R13, R15 and R17).
-import ./declarations { Declarations }
+import ./declarations { Declarations, line_declaring }
 import ./diagnostics { Diagnostic, Position }
 import ./rating { Rater, Rating }
 import ./scoring { CodeKind, Distance, Grade, Thresholds, Total, grade, run_score }
 import ./statements { CodeLine, Field, ObservationLine, PeaksLine, PipeLine }
-import ./survey { Fault, Kind, Observation, RunNumber, Survey, is_nothing_open }
-import ./written_pipe { WrittenPipe }
+import ./survey {
+  Fault, Kind, Observation, RunNumber, Survey, is_nothing_open, may_follow, open_start,
+}
+import ./written_pipe { ClosedPipe, WrittenPipe }
 import ./written_rating { are_ratings_of, rated_kinds, thresholds_for }
 
 pub data GradedPipe {
@@ -26,8 +28,10 @@ pub GradedPipe is Shown {
   fn text(self) -> Text { "{@id} total={@total} grade={@grade}{@ending()}" }
 }
 
-pub spec fn GradedPipe.is_right_for(self, pipe: WrittenPipe) -> Bool {
+pub spec fn GradedPipe.is_right_for(self, closed: ClosedPipe) -> Bool {
+  pipe = closed.scored()
   @id == pipe.id
+    and @is_abandoned == (closed.abandoned_at is not none)
     and @total == pipe.total()
     and @grade == pipe.grade()
     and are_ratings_of(@ratings, pipe)
@@ -49,6 +53,11 @@ pub type Block {
   claim are_raters_of(@raters, @written())
   claim every number: RunNumber {
     if @survey.is_open(number) { @latest_starts.has(number) }
+  }
+  claim every number: RunNumber {
+    if open_start(@survey.accepted, number) is some(start) {
+      line_declaring(@code_lines, start.code) is some(code) and code.can_run
+    }
   }
 
 spec fn are_raters_of(raters: [Rater], pipe: WrittenPipe) -> Bool {
@@ -150,7 +159,9 @@ pub fn Block.observe(edit self, line: ObservationLine, declarations: Declaration
 pub fn Block.close(self) -> GradedPipe {
   // P1 and R13, on the command's own path.
   claim succeeds == @written().is_paired()
-  claim if succeeds { result.is_right_for(@written()) }
+  claim if succeeds {
+    result.is_right_for(ClosedPipe { written: @written(), abandoned_at: none })
+  }
 
   @survey.check_closed() catch _ { fail Diagnostic(:unclosed, @earliest_open_start()) }
   ratings = @raters.map(rater => rater.rating())
@@ -171,12 +182,52 @@ pub fn Block.abandon(
 ) -> GradedPipe {
   proved require declarations.code_lines == @written().code_lines
 
+  // R17
+  spec before = old @written()
+  claim succeeds == before.may_stop_at(distance.value)
+  claim if succeeds {
+    result.is_right_for(ClosedPipe { written: before, abandoned_at: distance.value })
+  }
+
+  claim if fails Diagnostic(error) { error.at == distance.at }
+
+  // P1: no run is left unscored, and none is graded that `end` would refuse with those F lines.
+  claim if succeeds { before.finished_at(distance.value).is_paired() }
+
+  claim @opened_at == old @opened_at and @written().code_lines == before.code_lines
+  claim every number, start in @latest_starts {
+    (old @latest_starts).get(number) == start or start == distance.at
+  }
+
   at = distance.at
   @survey.check_distance(distance.value) catch fault {
     fail Diagnostic(if fault == :range { :range } else { :order }, at)
   }
 
   for number in 1..100 {
+    invariant @written() == before.finished_below(number, distance.value)
+    invariant @opened_at == old @opened_at
+    invariant may_follow(before.direction, before.length, @survey.accepted, Observation {
+      distance: distance.value,
+      code: "",
+      kind: :point,
+    })
+
+    invariant every other: RunNumber {
+      open_start(@survey.accepted, other)
+        == if other < number { none } else { open_start(before.observations, other) }
+    }
+
+    invariant every other: RunNumber {
+      if other < number {
+        open_start(before.observations, other)?.distance != distance.value
+      }
+    }
+
+    invariant every other, start in @latest_starts {
+      (old @latest_starts).get(other) == start or start == at
+    }
+
     code = @survey.open_code(number) else continue
     mark = Field<Kind> { value: :finish(number), at }
     @observe(ObservationLine { distance, name: Field { value: code, at }, mark }, declarations)

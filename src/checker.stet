@@ -6,7 +6,7 @@ import ./diagnostics { Diagnostic }
 import ./statements { Statement }
 import ./tokens { Token, tokenize }
 import ./written_log { Entry, WrittenLog, entry_in, pipes_in, written_log }
-import ./written_pipe { WrittenPipe }
+import ./written_pipe { ClosedPipe }
 
 // P5: there's no way to report both.
 pub type Report = graded(List<GradedPipe>) | rejected(List<Diagnostic>)
@@ -19,7 +19,7 @@ pub spec fn Report.is_right_for(self, entries: [Entry]) -> Bool {
   }
 }
 
-spec fn are_right_for(pipes: [GradedPipe], written: [WrittenPipe]) -> Bool {
+spec fn are_right_for(pipes: [GradedPipe], written: [ClosedPipe]) -> Bool {
   pipes.size == written.size and every at, pipe in pipes { pipe.is_right_for(written[at]) }
 }
 

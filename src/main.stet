@@ -51,8 +51,10 @@ spec fn listing(report: Report) -> [u8] {
 }
 
 spec fn lines_for(pipe: GradedPipe) -> [u8] {
-  "{pipe.id} total={pipe.total} grade={pipe.grade}\n".bytes
-    + pipe.ratings.flat_map(rating => pipe.id.bytes + [' '] + rating_words(rating) + ['\n'])
+  ending = if pipe.is_abandoned { " abandoned\n".bytes } else { "\n".bytes }
+  "{pipe.id} total={pipe.total} grade={pipe.grade}".bytes
+    + ending
+    + pipe.ratings.flat_map(rating => pipe.id.bytes + [' '] + rating_words(rating) + ending)
 }
 
 fn pipe_lines(pipe: GradedPipe) -> Text {

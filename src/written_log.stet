@@ -1,10 +1,11 @@
 // What the spec says of a whole log: when it's valid, and which pipes it has. Only claims use this,
 // and it has to stay apart from the code that it judges.
 import ./declarations { may_add_code, may_add_grades, may_add_peaks, may_add_pipe, thresholds_in }
+import ./scoring { Distance }
 import ./statements { CodeLine, GradesLine, ObservationLine, PeaksLine, PipeLine, Statement }
 import ./survey { Observation }
 import ./tokens { Token }
-import ./written_pipe { WrittenPipe, written_observation }
+import ./written_pipe { ClosedPipe, WrittenPipe, written_observation }
 
 // What one line says. It's `wrong` if it breaks R1 or R4.
 pub spec type Entry =
@@ -15,7 +16,7 @@ pub spec type Entry =
   | pipe(PipeLine)
   | observation(ObservationLine)
   | end
-  | abandon(distance: Int)
+  | abandon(distance: Distance)
   | wrong
 
 pub spec fn entry_in(tokens: [Token]) -> Entry {
@@ -50,7 +51,7 @@ pub spec data WrittenLog {
   peaks_lines: [PeaksLine] = [],
   code_lines: [CodeLine] = [],
   pipe_lines: [PipeLine] = [],
-  ended: [WrittenPipe] = [],
+  ended: [ClosedPipe] = [],
   open: WrittenPipe? = none,
 }
 
@@ -60,7 +61,9 @@ pub spec fn WrittenLog.followed_by(self, entry: Entry) -> WrittenLog? {
   if @open is some(pipe) {
     return match entry {
       :observation(line) if pipe.allows(line) => WrittenLog { ..self, open: pipe.followed_by(line) }
-      :end if pipe.is_paired() => WrittenLog { ..self, ended: @ended + [pipe], open: none }
+      :end if pipe.is_paired() => @closed_with(ClosedPipe { written: pipe, abandoned_at: none })
+      :abandon(distance) if pipe.may_stop_at(distance) =>
+        @closed_with(ClosedPipe { written: pipe, abandoned_at: distance })
       else => none
     }
   }
@@ -92,20 +95,25 @@ pub spec fn WrittenLog.followed_by(self, entry: Entry) -> WrittenLog? {
   }
 }
 
+spec fn WrittenLog.closed_with(self, pipe: ClosedPipe) -> WrittenLog {
+  WrittenLog { ..self, ended: @ended + [pipe], open: none }
+}
+
 pub spec fn written_log(entries: [Entry]) -> WrittenLog? {
   last = entries.last() else return WrittenLog {}
   (try written_log(entries[..entries.size - 1])).followed_by(last)
 }
 
 // A whole log's pipes, in file order, or none if it isn't valid.
-pub spec fn pipes_in(entries: [Entry]) -> [WrittenPipe]? {
+pub spec fn pipes_in(entries: [Entry]) -> [ClosedPipe]? {
   log = try written_log(entries)
   if log.open is none { log.ended } else { none }
 }
 
 // No pipe and no observation of a valid log is left out, or counted twice.
 pub proof fn nothing_is_left_out(entries: [Entry]) {
-  claim if pipes_in(entries) is some(pipes) {
+  claim if pipes_in(entries) is some(closed) {
+    pipes = closed.map(pipe => pipe.written)
     pipes.map(pipe => pipe.id) == entries.flat_map(entry => ids_in(entry))
       and pipes.flat_map(pipe => pipe.observations)
         == entries.flat_map(entry => observations_in(entry))
@@ -124,7 +132,8 @@ spec fn observations_in(entry: Entry) -> [Observation] {
 
 proof fn nothing_is_left_out_so_far(entries: [Entry]) {
   claim if written_log(entries) is some(log) {
-    pipes = if log.open is some(pipe) { log.ended + [pipe] } else { log.ended }
+    ended = log.ended.map(pipe => pipe.written)
+    pipes = if log.open is some(pipe) { ended + [pipe] } else { ended }
     pipes.map(pipe => pipe.id) == entries.flat_map(entry => ids_in(entry))
       and pipes.flat_map(pipe => pipe.observations)
         == entries.flat_map(entry => observations_in(entry))

@@ -1,6 +1,7 @@
 // What the spec says of one pipe block as a whole: when it's valid, and its total and grade (R9 to
-// R11, and R13). Only claims use this, and it has to stay apart from the code that it judges.
+// R11, R13 and R17). Only claims use this, and it has to stay apart from the code that it judges.
 import ./declarations { line_declaring }
+import ./scoring { Distance }
 import ./statements { CodeLine, ObservationLine, PeaksLine }
 import ./survey {
   Direction, Observation, RunNumber, is_each_allowed, is_nothing_open, may_follow, open_start,
@@ -40,6 +41,37 @@ pub spec fn WrittenPipe.with_observation(self, next: Observation) -> WrittenPipe
 // P1
 pub spec fn WrittenPipe.is_paired(self) -> Bool {
   is_each_allowed(@direction, @length, @observations) and is_nothing_open(@observations)
+}
+
+// R17, with R9's range and order. By P1, no run may finish where it starts.
+pub spec fn WrittenPipe.may_stop_at(self, distance: Distance) -> Bool {
+  may_follow(@direction, @length, @observations, Observation { distance, code: "", kind: :point })
+    and every number: RunNumber { open_start(@observations, number)?.distance != distance }
+}
+
+// R17: the pipe with a finish at this distance for each open run.
+pub spec fn WrittenPipe.finished_at(self, distance: Distance) -> WrittenPipe {
+  @finished_below(100, distance)
+}
+
+// The same, for just the run numbers below a limit.
+pub spec fn WrittenPipe.finished_below(self, limit: Int, distance: Distance) -> WrittenPipe {
+  decreases limit
+  claim result == WrittenPipe { ..self, observations: result.observations }
+
+  number = limit - 1
+  if not (1 <= number <= 99) { return self }
+  earlier = @finished_below(number, distance)
+  start = open_start(@observations, number) else return earlier
+  earlier.with_observation(Observation { distance, code: start.code, kind: :finish(number) })
+}
+
+// A whole block, with the DISTANCE of its `abandon` line if that's what closed it.
+pub spec data ClosedPipe { written: WrittenPipe, abandoned_at: Distance? }
+
+// What its totals and ratings are worked out from.
+pub spec fn ClosedPipe.scored(self) -> WrittenPipe {
+  if @abandoned_at is some(distance) { @written.finished_at(distance) } else { @written }
 }
 
 // R13: what an observation adds to the total. A run is counted at its finish.
