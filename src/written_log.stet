@@ -141,3 +141,23 @@ proof fn nothing_is_left_out_so_far(entries: [Entry]) {
 
   if entries.size > 0 { nothing_is_left_out_so_far(entries[..entries.size - 1]) }
 }
+
+// P9: the pipes are closed by the log's `end` and `abandon` lines, one each and in turn. So a
+// half-seen pipe never passes as a whole one, nor the other way around.
+pub proof fn closings_are_as_written(entries: [Entry]) {
+  claim if written_log(entries) is some(log) {
+    log.ended.map(pipe => pipe.abandoned_at is not none)
+      == entries.flat_map(entry => closings_in(entry))
+  }
+
+  if entries.size > 0 { closings_are_as_written(entries[..entries.size - 1]) }
+}
+
+// For a line that closes a block, whether it abandons it.
+spec fn closings_in(entry: Entry) -> [Bool] {
+  match entry {
+    :end => [false]
+    :abandon(_) => [true]
+    else => []
+  }
+}

@@ -103,6 +103,50 @@ pub proof fn each_defect_counts(pipe: WrittenPipe, line: ObservationLine) {
     and pipe.followed_by(line).total() >= pipe.total() + code.score.value
 }
 
+// Abandoning a survey hides nothing. All that was observed is kept, and each open run adds its
+// code's score for each metre that it has begun, which is at least one.
+pub proof fn open_runs_count(pipe: WrittenPipe, distance: Distance) {
+  require pipe.may_stop_at(distance)
+
+  spec finished = pipe.finished_at(distance)
+  claim pipe.observations.is_prefix_of(finished.observations)
+  claim finished.total()
+    == pipe.total() + range_list(1, 100).sum(number => open_amount(pipe, number, distance))
+  claim every number: RunNumber {
+    if open_start(pipe.observations, number) is some(start) {
+      metres_begun(start.distance, distance) >= 1
+    }
+  }
+
+  open_runs_count_below(pipe, 100, distance)
+}
+
+spec fn metres_begun(from: Int, to: Int) -> Int { (max(to - from, from - to) + 99) / 100 }
+
+spec fn open_amount(pipe: WrittenPipe, number: Int, distance: Int) -> Int {
+  if not (1 <= number <= 99) { return 0 }
+  start = open_start(pipe.observations, number) else return 0
+  (line_declaring(pipe.code_lines, start.code)?.score.value else 0)
+    * metres_begun(start.distance, distance)
+}
+
+proof fn open_runs_count_below(pipe: WrittenPipe, limit: Int, distance: Distance) {
+  require 1 <= limit <= 100
+  decreases limit
+
+  spec finished = pipe.finished_below(limit, distance)
+  claim pipe.observations.is_prefix_of(finished.observations)
+  claim finished.total()
+    == pipe.total() + range_list(1, limit).sum(number => open_amount(pipe, number, distance))
+  claim every number: RunNumber {
+    if number >= limit {
+      open_start(finished.observations, number) == open_start(pipe.observations, number)
+    }
+  }
+
+  if limit > 1 { open_runs_count_below(pipe, limit - 1, distance) }
+}
+
 // Whether one pipe is the other as a camera would see it from the opposite manhole.
 pub spec fn WrittenPipe.is_mirror_of(self, other: WrittenPipe) -> Bool {
   self == WrittenPipe { ..other, direction: @direction, observations: @observations }
@@ -135,6 +179,45 @@ pub proof fn mirror_is_graded_alike(pipe: WrittenPipe, mirror: WrittenPipe) {
     if these[at].kind is :start(number) | :finish(number) {
       open_starts_are_mirrored(pipe.length, these[..at], those[..at], number)
     }
+  }
+}
+
+// P4 and P7 hold of abandoned pipes too, since finishing their runs leaves them mirrored.
+pub proof fn mirror_is_abandoned_alike(
+  pipe: WrittenPipe,
+  distance: Distance,
+  mirror: WrittenPipe,
+  mirror_distance: Distance,
+) {
+  require mirror.is_mirror_of(pipe), mirror_distance == pipe.length - distance
+  claim mirror.may_stop_at(mirror_distance) == pipe.may_stop_at(distance)
+  claim mirror.finished_at(mirror_distance).is_mirror_of(pipe.finished_at(distance))
+
+  prove every number: RunNumber {
+    (open_start(mirror.observations, number)?.distance == mirror_distance)
+      == (open_start(pipe.observations, number)?.distance == distance)
+  } by {
+    open_starts_are_mirrored(pipe.length, mirror.observations, pipe.observations, number)
+  }
+
+  finishes_are_mirrored(pipe, distance, mirror, mirror_distance, 100)
+}
+
+proof fn finishes_are_mirrored(
+  pipe: WrittenPipe,
+  distance: Distance,
+  mirror: WrittenPipe,
+  mirror_distance: Distance,
+  limit: Int,
+) {
+  require mirror.is_mirror_of(pipe), mirror_distance == pipe.length - distance
+  decreases limit
+  claim mirror.finished_below(limit, mirror_distance)
+    .is_mirror_of(pipe.finished_below(limit, distance))
+
+  if 2 <= limit <= 100 {
+    finishes_are_mirrored(pipe, distance, mirror, mirror_distance, limit - 1)
+    open_starts_are_mirrored(pipe.length, mirror.observations, pipe.observations, limit - 1)
   }
 }
 
