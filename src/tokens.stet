@@ -62,6 +62,8 @@ pub fn tokenize(line: [u8], line_number: Int) -> List<Token> {
   while offset < content.size and tokens.size < max_tokens {
     invariant is_blank_between(content, end_of(tokens, tokens.size), offset)
     invariant offset == content.size or not is_blank(content[offset])
+
+    // Each token so far is the next one after the token before it.
     invariant every index, token in tokens { is_next_token(content, end_of(tokens, index), token) }
 
     rest = content[offset..]

@@ -187,7 +187,6 @@ pub proof fn same_defects_are_rated_alike(
   claim this == that
 
   (these, those) = (defects_of(this_pipe, this.kind), defects_of(that_pipe, that.kind))
-  permutation_sum(these, those, defect => defect.amount())
   if this.at is some(at) { order_is_ignored(these, those, at) }
   if that.at is some(at) { order_is_ignored(these, those, at) }
 }
