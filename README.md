@@ -39,6 +39,24 @@ service codes (`service`). That shows whether it needs repair or cleaning, and w
     B2 structural total=100 mean=16.67 peak=100 at=4.50 grade=5
     B2 service total=6 mean=1.00 peak=1 at=0.00 grade=2
 
+If the camera can't reach the far manhole, write `abandon` and the distance where it stopped, in
+place of `end`. Runs that are still open finish there, and each of the pipe's lines says `abandoned`:
+
+    $ cat blocked.txt
+    grades 5 10 20 40
+    peaks service 1 2 5 10
+    service DE 2 run
+    pipe C3 down 40
+    2 DE S1
+    abandon 5.01
+    $ tmp/pipecheck blocked.txt
+    C3 total=8 grade=2 abandoned
+    C3 service total=8 mean=0.20 peak=2 at=2.00 grade=3 abandoned
+
+The mean (M) still divides by the pipe's whole LENGTH, and not by the part that was seen, so it can
+understate an abandoned pipe. A run that starts just where the camera stopped has no length, and is
+`zero-run`. Write that defect as a point, without its mark.
+
 It exits with 0 for grades, 1 for errors in the log, 2 for wrong arguments or an unreadable file,
 and 3 if its output can't be written. It reads a line at a time, so its memory grows with the longest
 line and the number of codes, pipes and errors, but not with the size of a block. A file that grows
@@ -85,6 +103,13 @@ and that memory doesn't run out.
 - **P7** (src/written_rating.stet). Two pipes of one length with the same points and runs, in any
   order, get the same ratings from the same thresholds. Mirroring a pipe can change only D.
 - **P8** (src/written_rating.stet). The structural and service totals add up to the pipe's total.
+- **R17** (src/block.stet). A block may be abandoned exactly when the distance is in range and in
+  order, and no open run starts there. It's then graded and rated as if each open run had a finish
+  there, so P6 to P8 hold of it too. All that was observed is kept, and each open run adds its code's
+  score for each metre that it has begun, which is at least one. Mirroring it keeps P4 and P7
+  (src/written_pipe.stet).
+- **P9** (src/written_log.stet, src/checker.stet and src/main.stet). Each of a pipe's lines ends with
+  `abandoned` if its block was closed by `abandon`, and none does if it was closed by `end`.
 - Nothing in the program's own code can panic, apart from a running count or total overflowing.
   Lines and observations are counted in 64 bits, and totals in 128.
 
@@ -97,6 +122,8 @@ and that memory doesn't run out.
   (src/main.tests).
 - That a log which is rewritten backward, with its starts and finishes swapped, has the same points
   and runs, and so gives the same output (src/main.tests).
+- P10, that logs without `abandon` get the answers that they got before. The earlier examples are
+  still tests, but no proof compares the two versions.
 - The words on standard error, and which failure gets 2, 3 or 141 (src/main.tests and test/run.sh).
 - Odd paths and very large logs, on the built program (test/). A rating keeps at most 100 distances
   (src/peak_finder.tests). Time and memory are only measured by hand.
