@@ -63,60 +63,71 @@ line and the number of codes, pipes and errors, but not with the size of a block
 during a run is checked only as far as it reached when it was opened, with no warning.
 
 ## Proved
-The proofs follow a log from the bytes of each line to what's printed. They assume Stet's library,
-and that memory doesn't run out.
+The proofs follow a log from each line that's read to what's printed. They assume that Stet's library
+is right, and that memory doesn't run out. The two main gaps, which are only tested, are that the
+lines read are the whole of the log that you named, and which errors a rejected log gets.
 
-- **A log is graded exactly when it's valid** (src/checker.stet). Each pipe then gets its own ID,
-  total, grade and ratings, in file order, and no pipe or observation is left out.
-  src/written_log.stet, src/written_pipe.stet and src/written_rating.stet say what's valid and what
-  the totals and ratings are, so read those beside SPEC.md.
-- **P5.** Any other log gets at least one error and no grades. Errors come in position order, with
-  at most one for a line, and no later line takes one back (src/checker.stet).
-- **The command** opens a log only if it has exactly one argument, and takes standard input just
-  when that's `-`. It checks each line that it reads, however long, once and in turn, up to the end
-  of the input. If it exits with 0 or 1, it has printed just the grades or just the errors, and 0
-  means grades. It gives another code only for the wrong number of arguments or a failed read or
-  write, prints nothing to standard output if that's 2, and writes no file (src/main.stet).
-- **Reading a line.** Its first seven tokens, which are all that can matter, are found whole and at
-  their own columns (src/tokens.stet). Each shape is accepted exactly as the spec gives it, and
-  metres become the right centimetres, so `5.1` is 510 and `5.01` is 501 (src/shapes.stet). The first
-  token picks the statement by R1, and its parser gives just R4's error, or else just what the tokens
-  say (src/statements.stet).
-- **Declarations** are accepted exactly by R6 to R8 and R14. An accepted line is stored as written,
-  and changes no earlier code or threshold. A refused one declares nothing (src/declarations.stet).
-- **P1.** Observations are accepted exactly when their distances are in range and in order, and their
-  runs pair up. That holds of a list (src/survey.stet), and of a block as the command reads it
-  (src/block.stet).
-- **P2** (src/scoring.stet). A grade is 1 plus the number of thresholds that the total reaches, so a
-  higher total never gets a lower grade.
-- **P3 and R13.** A run scores its code's score for each metre that it has begun, whichever end is
-  its start (src/scoring.stet). A block's total is the sum over all of its points and runs
-  (src/block.stet), and each adds at least its code's score (src/written_pipe.stet).
-- **P4** (src/written_pipe.stet). Mirroring a pipe's observations changes neither its total, nor its
-  grade, nor whether it meets P1.
-- **R15 and R16** (src/block.stet and src/rating.stet). A pipe gets one rating for each kind that had
-  a `peaks` line before it, structural first. Its total, mean, peak, place and grade are the spec's,
-  and are printed in the spec's form. The claims weigh a bundle one centimetre of pipe at a time.
-- **P6** (src/written_rating.stet). The stretch at D scores P, and no stretch scores more, at
-  whichever centimetre it begins. P is never above T, nor below the code score of any one defect of
-  its kind.
-- **P7** (src/written_rating.stet). Two pipes of one length with the same points and runs, in any
-  order, get the same ratings from the same thresholds. Mirroring a pipe can change only D.
-- **P8** (src/written_rating.stet). The structural and service totals add up to the pipe's total.
-- **R17** (src/block.stet). A block may be abandoned exactly when the distance is in range and in
-  order, and no open run starts there. It's then graded and rated as if each open run had a finish
-  there, so P6 to P8 hold of it too. All that was observed is kept, and each open run adds its code's
-  score for each metre that it has begun, which is at least one. Mirroring it keeps P4 and P7
-  (src/written_pipe.stet).
-- **P9** (src/written_log.stet, src/checker.stet and src/main.stet). Each of a pipe's lines ends with
-  `abandoned` if its block was closed by `abandon`, and none does if it was closed by `end`.
-- Nothing in the program's own code can panic, apart from a running count or total overflowing.
-  Lines and observations are counted in 64 bits, and totals in 128.
+The proofs use their own wording of the spec, so read that beside SPEC.md. It's in src/written_*.stet,
+and in the `spec fn`s and claims of the files below. Labels such as P5 and R13 are SPEC.md's.
+
+Checking a log:
+- **A log is graded exactly when it's valid.** Each pipe then gets its own ID, total, grade and
+  ratings, in file order, and no pipe or observation is left out (src/checker.stet).
+- **Any other log gets at least one error, and no grades.** Errors come in file order, with at most
+  one for a line (P5, src/checker.stet).
+- **Each line is read as it's written.** Its statement and its tokens are accepted exactly as the
+  spec gives them, and metres become the right centimetres, so `5.1` is 510 and `5.01` is 501 (R1 and
+  R4, src/tokens.stet, src/shapes.stet and src/statements.stet).
+- **Thresholds, codes and pipes are declared exactly when the spec allows it.** No later line changes
+  a threshold or a code, and a refused line declares nothing (R6 to R8 and R14,
+  src/declarations.stet).
+- **A pipe's observations are accepted exactly when** their distances are in range and in order,
+  their runs pair up, and their codes are declared, with `run` if they have a mark (P1,
+  src/survey.stet and src/block.stet).
+
+Totals and grades:
+- **A pipe's total is the sum of all its points and runs.** A run scores its code's score for each
+  metre that it has begun, whichever end is its start. So every defect adds at least its code's score
+  (P3 and R13, src/scoring.stet and src/block.stet).
+- **A grade is 1 plus the number of thresholds that the total reaches,** so a higher total never gets
+  a lower grade (P2, src/scoring.stet).
+- **The structural and service totals add up to the pipe's total** (P8).
+- **Mirroring a pipe changes nothing but where its worst metre is.** To mirror it is to swap `up` and
+  `down`, and replace each distance by the pipe's length minus that distance (P4 and P7).
+
+Ratings:
+- **A pipe gets one rating for each kind that had a `peaks` line before it,** structural first. Its
+  total, mean, peak, place and grade are the spec's, and are printed in the spec's form (R15 and R16,
+  src/rating.stet).
+- **The peak is the pipe's true worst metre.** The metre that begins at the printed place (`at=`)
+  scores the peak, and no metre scores more, at whichever centimetre it begins. The peak is never
+  above that kind's total, nor below the code score of any one defect of that kind (P6).
+- **The order in which defects were seen doesn't matter.** Two pipes with the same length, defects
+  and thresholds get the same ratings (P7).
+
+Abandoned surveys:
+- **`abandon` is accepted exactly when** its distance is in range and in order, and no open run
+  starts there (R17, src/block.stet).
+- **Nothing that was observed is lost.** The pipe is scored as if each open run had a finish at that
+  distance, and all of the rules above on totals, grades and ratings hold for it (R17).
+- **Each of a pipe's lines ends with `abandoned`** if its block was closed by `abandon`, and none does
+  if it was closed by `end` (P9).
+
+The command (src/main.stet):
+- **It opens a log only if it has exactly one argument,** and takes standard input just when that's
+  `-`. It checks each line that it reads, however long, once and in turn. It writes no file.
+- **Exit 0 means that it printed just the grades, and exit 1 just the errors.** It gives another code
+  only for the wrong number of arguments or a failed read or write. With exit 2, standard output is
+  empty.
+- **Its own code can't panic,** unless a count or a total overflows. Lines and observations are
+  counted in 64 bits, and totals in 128.
 
 ## Only tested
-- Which errors a rejected log gets: their words and exact positions, beyond what the parsers give
-  for R4, and which lines R12 skips. These have examples, and are compared with a separate plain
-  model of the spec (src/model.tests) on generated logs and on thousands of single slips in one log.
+- Which errors a rejected log gets: their words, lines and columns, and which lines are skipped after
+  an error (R12). A line's parser is proved to find the right `missing`, `surplus` or `malformed`
+  error, but that this error is the one printed is only tested too. These have examples, and are
+  compared with a separate plain model of the spec (src/model.tests) on generated logs and on
+  thousands of single slips in one log.
 - That the argument becomes the right path, and that the lines read are the whole input, split at
   each LF. The whole command is compared with the model on generated and awkward bytes
   (src/main.tests).
