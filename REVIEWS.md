@@ -44,3 +44,50 @@ Each log begins with `grades 5 10 20 40` and `code DE 2 run`, and ` / ` separate
 6. **A misspelt `end` or `abandon` can set off a false error,** though NOTES.md's rule 6 says that
    one mistake in a block doesn't. `pipe A down 30 / abandoned 5 / code CR 3 / pipe B down 3 / 1 CR /
    end` gives `4:1: unknown-word`, and also `7:3: undeclared`, because R12 skips the `code` line.
+
+## 2027-01-06, second review, at 42b06f2
+**No bug found.** The code hasn't changed since the review above, whose six cases are still open.
+
+### Tried, on the built program
+- Every case of five small families, where the review above drew logs at random. Output, standard
+  error and exit code all agreed with another new model of SPEC.md:
+  - each sequence of up to four lines, out of 17 right and wrong statements (94,000 logs)
+  - each block of up to four observations, out of 19, in both directions, closed by `end` or by
+    `abandon` at three distances (1.1 million blocks)
+  - each of the 256 bytes, inserted or substituted at each place in one valid log (96,000 logs)
+  - each LENGTH from 0.01 to 9999.99, for the rounding of runs and means
+  - each byte of a CRLF block, placed at eight likely buffer edges from 4 KB to 1 MB
+- P10, against a build of 177f9fb, from before `abandon`. The 62,000 of those logs that have no
+  `abandon` line got the same answers from both.
+- 51 paths, such as `link/../log`, `a/./../b`, `log/`, and odd or very long names. Each was read or
+  refused just as the system does it. Also standard input that's partly read or comes a byte at a
+  time, and files that are deleted, locked or leased. A traced run opened only its log.
+- Thirteen signals partway through a log, injected read and write errors, tight limits on memory and
+  files, and small files that grow or shrink just after they're opened. None gave a wrong or partial
+  answer with exit 0.
+- A line number, a column and a file size past 2^32 were all handled exactly. Memory stayed under
+  1 MB for a block of 20 million observations, and was about 320 MB for a million rated pipes.
+
+### For the owner to decide
+SPEC.md allows each of these, but each could hurt a user. The worst is first, and the numbers go on
+from those above. Logs begin and are written as above.
+
+7. **In an abandoned block, a forgotten finish changes the grade without warning.** `pipe A down 30 /
+   2 DE S1 / 3 DE F1 / abandon 25` gives `A total=2 grade=1 abandoned`. Leave out the `F1`, and it
+   gives `A total=48 grade=5 abandoned`, since R17 runs the defect on to 25 m. With `end`, the same
+   slip is `unclosed`. Should the output say how many runs `abandon` finished?
+8. **A damaged file can lose pipes, and give one pipe another's defects, with exit 0.** A crash or a
+   broken download can leave a stretch of zero bytes, and a comment may hold those. `pipe A down 30 /
+   1 DE # roots / 2 DE / end / pipe B down 30 / 1 DE # roots / 2 DE S1 / 22 DE F1 / end` gives A
+   grade 1 and B grade 5. With zeros from the first `roots` up to the second, it gives just
+   `A total=42 grade=5`. In a heavily commented log of 200 pipes, 4 KB of zeros passed at 850 of 1,960
+   offsets, with 73 or 74 pipes gone. Should a zero byte in a comment be an error?
+9. **A `peaks` line that comes too late is ignored without warning.** `pipe A down 30 / 1 DE / end /
+   peaks structural 1 2 3 4` gives just `A total=2 grade=1`, by R15. With the `peaks` line first, A
+   also gets structural grade 3. A late `grades` line, or a late `code` line for a code in use, is
+   always noticed. Should a `peaks` line that rates no pipe be reported?
+10. **Some errors point at lines that are right,** though NOTES.md's rule 6 says that each points at
+    what has to be corrected. `pipe A down 30 / 25 DE / 3 DE / end`, where `25` is a slip for `2.5`,
+    gives `5:1: order`, at the `3`. `code CR 0` gives `range`, and then `undeclared` in every pipe that
+    uses CR. `pip` for `pipe` makes each line of its block `misplaced`. All follow R9 and R12, so, as
+    in case 6, should rule 6 promise less?
