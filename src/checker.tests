@@ -1,7 +1,7 @@
 import ./diagnostics { Problem }
 import ./model
 import ./sample_logs {
-  Damage, SamplePipe, cut_short, damaged, rated_lines, spare_words, valid_lines,
+  Damage, SamplePipe, abandoned, damaged, rated_lines, spare_words, valid_lines,
 }
 
 fn printed_for(pipe: GradedPipe) -> Text {
@@ -127,8 +127,8 @@ test "matches the model on abandoned logs" (
   damages: List<Damage>,
 ) {
   (pipes, cuts) = (samples.map(sample => sample.0), samples.map(sample => sample.1))
-  _ = outcome_checked_by_model(cut_short(rated_lines(pipes.map(pipe => pipe.crowded())), cuts))
-  lines = cut_short(rated_lines(pipes), cuts)
+  _ = outcome_checked_by_model(abandoned(rated_lines(pipes.map(pipe => pipe.crowded())), cuts))
+  lines = abandoned(rated_lines(pipes), cuts)
   for count in 0..=min(damages.size, 2) {
     _ = outcome_checked_by_model(damaged(lines, damages[..count]))
   }

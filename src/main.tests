@@ -4,7 +4,7 @@ import unix { FakeStderr }
 import server/scenarios { CommandResult, read_file, run_command, write_file }
 import ./model
 import ./sample_logs {
-  Damage, SamplePipe, cut_short, damaged, rated_lines, turned_around, valid_lines,
+  Damage, SamplePipe, abandoned, damaged, rated_lines, turned_around, valid_lines,
 }
 
 fn with_tool(scene: fn()) { scenarios.run(main, autostart: false, scene) }
@@ -184,10 +184,10 @@ test "P7: the camera's direction changes nothing, and mirroring only D" (samples
 test "P4 and P7: mirroring an abandoned pipe changes only D" (pipe: SamplePipe, cut: u8)
     with scenarios {
   with_tool(() => {
-    original = run_command("-", cut_short(rated_lines([pipe]), [cut]).join("\n"))
+    original = run_command("-", abandoned(rated_lines([pipe]), [cut]).join("\n"))
     expect original.stdout.count(" abandoned\n") == 3 or original.stdout.ends_with(":9: zero-run\n")
 
-    mirror = run_command("-", cut_short(rated_lines([pipe.mirrored()]), [cut]).join("\n"))
+    mirror = run_command("-", abandoned(rated_lines([pipe.mirrored()]), [cut]).join("\n"))
     expect without_places(mirror.stdout) == without_places(original.stdout)
   })
 }
@@ -247,7 +247,7 @@ test "P5: so does a damaged log" (
   cuts: List<u8?>,
 ) with scenarios {
   lines = if is_rated { rated_lines(pipes) } else { valid_lines(pipes) }
-  var input = damaged(cut_short(lines, cuts), damages).join("\n").into_bytes()
+  var input = damaged(abandoned(lines, cuts), damages).join("\n").into_bytes()
   for (position, byte) in stray_bytes { input.insert(position % (input.size + 1), byte) }
   with_tool(() => expect_grades_or_diagnostics(input))
 }

@@ -102,7 +102,7 @@ pub fn turned_around(lines: [Text]) -> List<Text> {
 
 // Abandons the blocks of a valid log that have a cut. The camera stops in place of the observation
 // that the cut picks, or at the far manhole. A run may start just there, which is an error.
-pub fn cut_short(lines: [Text], cuts: [u8?]) -> List<Text> {
+pub fn abandoned(lines: [Text], cuts: [u8?]) -> List<Text> {
   var kept = List<Text>(), block_start = 0, block_count = 0, far_end = ""
   for line in lines {
     if line == "end" and cuts.get(block_count - 1) is some(some(cut)) {
