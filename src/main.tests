@@ -673,3 +673,16 @@ test "R17: an abandoned run doesn't carry over, and end still gives unclosed" wi
     """
   with_tool(() => { expect run_command("-", log) == rejected("{expected}\n") })
 }
+
+const short_header = "grades 5 10 20 40\ncode DE 2 run\n"
+
+test "a log that's cut off in an abandon line doesn't get a better grade" with scenarios {
+  opening = "{short_header}pipe A down 30\n0 DE S1\n"
+  with_tool(() => {
+    write_file("whole.txt", "{opening}abandon 25.5\n")
+    expect run_command("whole.txt") == CommandResult { stdout: "A total=52 grade=5 abandoned\n" }
+
+    write_file("cut.txt", "{opening}abandon 2")
+    expect run_command("cut.txt") == rejected("5:9: cut-short\n")
+  })
+}
