@@ -4,7 +4,7 @@ import unix { FakeStderr }
 import server/scenarios { CommandResult, read_file, run_command, write_file }
 import ./model
 import ./sample_logs {
-  Damage, SamplePipe, abandoned, damaged, rated_lines, turned_around, valid_lines,
+  Damage, SampleLog, SamplePipe, abandoned, damaged, rated_lines, turned_around, valid_lines,
 }
 
 fn with_tool(scene: fn()) { scenarios.run(main, autostart: false, scene) }
@@ -685,4 +685,25 @@ test "a log that's cut off in an abandon line doesn't get a better grade" with s
     write_file("cut.txt", "{opening}abandon 2")
     expect run_command("cut.txt") == rejected("5:9: cut-short\n")
   })
+}
+
+// The lines that each pipe would get, or none if the log is rejected.
+fn lines_of_each_pipe(log: [u8]) -> List<Text>? {
+  report = with Stdin = FakeStdin.new(log) { check_log(none) }
+  if report is :graded(pipes) { pipes.map(pipe => pipe_lines(pipe)) } else { none }
+}
+
+test "P11: a log that's cut at any byte is rejected, or its pipes get the same lines" (
+  sample: SampleLog,
+) {
+  log = sample.bytes()
+  whole = lines_of_each_pipe(log) else {
+    // A sample's only mistake can be a run that starts just where the camera stopped.
+    expect model.expected_output(log).lines.all(line => line.ends_with(": zero-run"))
+    return
+  }
+
+  for size in 0..log.size {
+    if lines_of_each_pipe(log[..size]) is some(kept) { expect kept == whole.first_items(kept.size) }
+  }
 }

@@ -123,6 +123,29 @@ pub fn abandoned(lines: [Text], cuts: [u8?]) -> List<Text> {
   kept
 }
 
+table LineEnd   | text: Str {
+  lf            | "\n"
+  cr_lf         | "\r\n"
+  blanks        | " \t\n"
+  comment       | " # roots\n"
+  tight_comment | "#5\r\n"
+  comment_line  | "\n\n# end\n"
+}
+
+// Tests try something at each byte of these logs, so they have to be short.
+type ShortPipe = SamplePipe where it.steps.size <= 6
+type FewBlocks = List<(ShortPipe, u8?)> where 1 <= it.size <= 3
+
+// A rated log, some of whose blocks are abandoned, and whose lines end in various ways.
+pub data SampleLog { blocks: FewBlocks, line_ends: [LineEnd; 4] }
+
+pub fn SampleLog.bytes(self) -> List<u8> {
+  lines = abandoned(rated_lines(@blocks.map(block => block.0)), @blocks.map(block => block.1))
+  var log = ""
+  for index, line in lines { log.add("{line}{@line_ends[index % @line_ends.size].text}") }
+  log.into_bytes()
+}
+
 pub const spare_words: List<Text> = [
   "grades", "code", "pipe", "end", "run", "up", "down", "P0", "CR", "DE", "FL", "XX", "S1", "F1",
   "S10", "F10", "S99", "F99", "S01", "F100", "0", "0.00", "1", "01.5", "100", "101", "9999.99",
