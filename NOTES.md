@@ -25,6 +25,8 @@
 10. A pipe's structural and service totals add up to its total (P8).
 11. A pipe's lines say `abandoned` exactly when its block was closed by `abandon` (P9).
 12. A log without an `abandon` line gets the answers that it got before there was one (P10).
+13. Cut a valid log at any byte: it's either rejected, or each pipe printed has the same lines as
+    uncut (P11).
 
 ## Other rules that a user would notice
 - There are no options. Any one argument but `-` is a path, even `--help`.

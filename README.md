@@ -57,6 +57,11 @@ The mean (M) still divides by the pipe's whole LENGTH, and not by the part that 
 understate an abandoned pipe. A run that starts just where the camera stopped has no length, and is
 `zero-run`. Write that defect as a point, without its mark.
 
+An `abandon` line has to end in LF, even if it has a comment, since `abandon 2` may be all that's left
+of `abandon 25.5`. Otherwise it's `cut-short`. To cure that, check the distance, and then end the
+line. A cut between blocks can't be noticed: the pipes before it are graded as usual, and those after
+it are left out with no warning.
+
 It exits with 0 for grades, 1 for errors in the log, 2 for wrong arguments or an unreadable file,
 and 3 if its output can't be written. It reads a line at a time, so its memory grows with the longest
 line and the number of codes, pipes and errors, but not with the size of a block. A file that grows

@@ -89,22 +89,22 @@ pub fn Checker.new() -> Checker {
   }
 }
 
-// The line comes without its LF.
-pub fn Checker.add_line(edit self, line: [u8]) {
-  claim @entries == old @entries + [entry_in(tokenize(line, @entries.size))]
+// The line comes without its LF, and `has_lf` says whether it had one.
+pub fn Checker.add_line(edit self, line: [u8], has_lf: Bool) {
+  claim @entries == old @entries + [entry_in(tokenize(line, @entries.size), has_lf)]
 
   // No later line takes an error back.
   claim (old @diagnostics).is_prefix_of(@diagnostics)
 
   @line_number += 1
   line_tokens = tokenize(line, @line_number)
-  @entries = proof_only(@entries + [entry_in(line_tokens)])
+  @entries = proof_only(@entries + [entry_in(line_tokens, has_lf)])
   first = line_tokens.first() else return
   statement = Statement.picked_by(first)
   if statement == :pipe { @place.leave_unended(edit @diagnostics) }
 
   if @place is not :skipping {
-    @place.apply(statement, line_tokens, edit @declarations, edit @pipes) catch diagnostic {
+    @place.apply(statement, line_tokens, has_lf, edit @declarations, edit @pipes) catch diagnostic {
       @diagnostics.push(diagnostic)
       if statement == :pipe or @place is :inside(_) { @place = :skipping }
     }
@@ -138,6 +138,7 @@ fn Place.apply(
   edit self,
   statement: Statement?,
   line_tokens: [Token],
+  has_lf: Bool,
   edit declarations: Declarations,
   edit pipes: List<GradedPipe>,
 ) {
@@ -195,7 +196,11 @@ fn Place.apply(
     }
     :abandon => {
       :inside(open) = edit self else fail Diagnostic(:misplaced, at)
-      pipes.push(open.abandon(statements.parse_abandon(line_tokens), declarations))
+      distance = statements.parse_abandon(line_tokens)
+
+      // What's left of a distance that has lost its last digits is still a distance.
+      if not has_lf { fail Diagnostic(:cut_short, distance.at) }
+      pipes.push(open.abandon(distance, declarations))
     }
   }
 }

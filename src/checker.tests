@@ -9,9 +9,12 @@ fn printed_for(pipe: GradedPipe) -> Text {
 }
 
 // Returns the lines that would be printed for a log, with commas between them.
-fn outcome(lines: [Str]) -> Text {
+fn outcome(lines: [Str], has_last_lf: Bool = true) -> Text {
   var checker = Checker.new()
-  for line in lines { checker.add_line(line) }
+  for index, line in lines {
+    checker.add_line(line, has_last_lf or index < lines.size - 1)
+  }
+
   match checker.finish() {
     :graded(pipes) => pipes.map(pipe => printed_for(pipe)).join(", ")
     :rejected(errors) => errors.map(error => error.text()).join(", ")
@@ -97,9 +100,29 @@ test "runs and distances don't carry over to the next block" {
     == "3:1: unended, 6:6: not-open"
 }
 
-fn outcome_checked_by_model(lines: [Text]) -> Text {
-  actual = outcome(lines.map(line => line[..]))
-  expect actual == model.expected_output(lines.join("\n")).lines.join(", ")
+// The outcome of a log that stops after this line, its fifth, with no LF.
+fn cut_after(last: Str) -> Text {
+  outcome([grades, "code DE 1 run", "pipe A down 9", "2 DE S1", last], has_last_lf: false)
+}
+
+test "R18: cut-short comes after R2 and R4, and before R17's checks" {
+  expect outcome(["abandon 3"], has_last_lf: false) == "1:1: misplaced"
+  expect cut_after("abandon") == "5:8: missing"
+  expect cut_after("abandon 3 x") == "5:11: surplus"
+  expect cut_after("abandon 3.") == "5:9: malformed"
+  expect cut_after("abandon {each("3", "10", "1", "2")}{each("", " ", "\r", " # silt")}")
+    == "5:9: cut-short"
+}
+
+test "R18: a skipped abandon line isn't checked for its LF" {
+  expect outcome([grades, "pipe A up 1", "x", "abandon 1"], has_last_lf: false)
+    == "3:1: unknown-word"
+}
+
+fn outcome_checked_by_model(lines: [Text], has_last_lf: Bool = true) -> Text {
+  actual = outcome(lines.map(line => line[..]), has_last_lf)
+  log = lines.join("\n") + if has_last_lf { "\n" } else { "" }
+  expect actual == model.expected_output(log).lines.join(", ")
   actual
 }
 
@@ -131,6 +154,7 @@ test "matches the model on abandoned logs" (
   lines = abandoned(rated_lines(pipes), cuts)
   for count in 0..=min(damages.size, 2) {
     _ = outcome_checked_by_model(damaged(lines, damages[..count]))
+    _ = outcome_checked_by_model(damaged(lines, damages[..count]), has_last_lf: false)
   }
 }
 
@@ -174,6 +198,10 @@ test "matches the model on every small slip in one log, which between them give 
     }
   }
 
-  outcomes = slips.map(slip => outcome_checked_by_model(damaged(log, [slip]))).join(", ")
+  var outcomes = outcome_checked_by_model(log, has_last_lf: false)
+  for slip in slips {
+    outcomes.add(", {outcome_checked_by_model(damaged(log, [slip]))}")
+  }
+
   for problem in Problem.all { expect outcomes.contains(": {problem.word}") }
 }

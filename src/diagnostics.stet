@@ -12,6 +12,7 @@ pub table Problem | word: Str {
   missing         | "missing"
   surplus         | "surplus"
   malformed       | "malformed"
+  cut_short       | "cut-short"
   repeat          | "repeat"
   range           | "range"
   no_grades       | "no-grades"

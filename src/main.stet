@@ -30,13 +30,15 @@ fn check_log(path: Path?) -> Report {
   // No line is refused for its length.
   claim before io.Reader.read_until(_, _, max_bytes) { max_bytes == system.no_limit }
 
-  var reader = io.reader_or_stdin(path), log = Checker.new()
+  var reader = io.reader_or_stdin(path), log = Checker.new(), line_start = 0
 
   // `each_line` would drop a byte-order mark, which the notation doesn't allow.
   while reader.read_until('\n') is some(line) {
     invariant log.entries.size == io.Reader.read_until.calls.size
 
-    log.add_line(line)
+    // The reader drops the LF, so only its position shows whether there was one.
+    log.add_line(line, has_lf: reader.position() - line_start > line.size)
+    line_start = reader.position()
   }
 
   log.finish()

@@ -184,10 +184,10 @@ test "P7: the camera's direction changes nothing, and mirroring only D" (samples
 test "P4 and P7: mirroring an abandoned pipe changes only D" (pipe: SamplePipe, cut: u8)
     with scenarios {
   with_tool(() => {
-    original = run_command("-", abandoned(rated_lines([pipe]), [cut]).join("\n"))
+    original = run_command("-", abandoned(rated_lines([pipe]), [cut]).join("\n") + "\n")
     expect original.stdout.count(" abandoned\n") == 3 or original.stdout.ends_with(":9: zero-run\n")
 
-    mirror = run_command("-", abandoned(rated_lines([pipe.mirrored()]), [cut]).join("\n"))
+    mirror = run_command("-", abandoned(rated_lines([pipe.mirrored()]), [cut]).join("\n") + "\n")
     expect without_places(mirror.stdout) == without_places(original.stdout)
   })
 }
@@ -245,9 +245,11 @@ test "P5: so does a damaged log" (
   stray_bytes: List<(u16, u8)>,
   is_rated: Bool,
   cuts: List<u8?>,
+  has_last_lf: Bool,
 ) with scenarios {
   lines = if is_rated { rated_lines(pipes) } else { valid_lines(pipes) }
   var input = damaged(abandoned(lines, cuts), damages).join("\n").into_bytes()
+  if has_last_lf { input.push('\n') }
   for (position, byte) in stray_bytes { input.insert(position % (input.size + 1), byte) }
   with_tool(() => expect_grades_or_diagnostics(input))
 }
@@ -560,7 +562,7 @@ test "R17: an abandoned pipe's open runs are rated, and M is for the whole lengt
     B2 structural total=18 mean=0.45 peak=8 at=27.60 grade=3 abandoned
     B2 service total=22 mean=0.55 peak=2 at=27.60 grade=3 abandoned
     """
-  expect_output(log, expected)
+  expect_output("{log}\n", expected)
 }
 
 test "R17: abandoned at the start, at an observation and at the far manhole" with scenarios {
@@ -589,7 +591,13 @@ test "R17: abandoned at the start, at an observation and at the far manhole" wit
     FAR total=10 grade=3 abandoned
     FAR service total=0 mean=0.00 peak=0 at=- grade=1 abandoned
     """
-  expect_output(log, expected)
+  with_tool(() => {
+    for ending in ["\n", " # Ø 300\t\u{1}\u{7f}\r\n# done\r"] {
+      expect run_command("-", "{log}{ending}") == CommandResult { stdout: "{expected}\n" }
+    }
+
+    expect run_command("-", log) == rejected("15:9: cut-short\n")
+  })
 }
 
 test "R17: wrong abandon lines" with scenarios {
@@ -623,7 +631,9 @@ test "R17: wrong abandon lines" with scenarios {
     16:9: order
     19:9: order
     """
-  with_tool(() => { expect run_command("-", log) == rejected("{expected}\n") })
+  with_tool(() => {
+    expect run_command("-", "{log}\n") == rejected("{expected}\n")
+  })
 }
 
 test "R12: skipping stops after an abandon line" with scenarios {
@@ -685,6 +695,20 @@ test "a log that's cut off in an abandon line doesn't get a better grade" with s
     write_file("cut.txt", "{opening}abandon 2")
     expect run_command("cut.txt") == rejected("5:9: cut-short\n")
   })
+}
+
+test "R18: neither a comment nor a CR stands in for the LF" with scenarios {
+  log = "{short_header}pipe A down 30\r\n10 DE\r\nabandon 2 # silt\r"
+  with_tool(() => { expect run_command("-", log) == rejected("5:9: cut-short\n") })
+}
+
+test "R18: an LF is told from the log's end however the log is split between reads" {
+  log = "{short_header}pipe A up 9\nabandon 2\r\npipe B up 9\nabandon 2".into_bytes()
+  split = each(1..log.size)
+  var input = FakeStdin.new(log[..split])
+  input.after(1s, log[split..])
+  report = with Stdin = edit input { check_log(none) }
+  expect report is :rejected([error]) and error.text() == "6:9: cut-short"
 }
 
 // The lines that each pipe would get, or none if the log is rejected.

@@ -2,10 +2,10 @@
 // program, and has to stay that way.
 
 data Word { text: Text, column: Int }
-data Line { number: Int, words: List<Word> }
+data Line { number: Int, words: List<Word>, has_lf: Bool }
 data Mistake { message: Text }
 
-fn split_line(number: Int, raw: [u8]) -> Line {
+fn split_line(number: Int, raw: [u8], has_lf: Bool) -> Line {
   var words = List<Word>(), is_in_word = false
   for index, byte in raw {
     if byte == '#' or (byte == '\r' and index == raw.size - 1) { break }
@@ -18,7 +18,7 @@ fn split_line(number: Int, raw: [u8]) -> Line {
     is_in_word = not is_blank
   }
 
-  Line { number, words }
+  Line { number, words, has_lf }
 }
 
 fn Line.word(self, index: Int) -> Str { @words[index].text }
@@ -207,6 +207,7 @@ fn Earlier.grade_block(self, block: [Line]) -> List<Text> {
 
     if line.word(0) == "abandon" {
       line.check_shapes([:keyword, :metres])
+      if not line.has_lf { fail line.mistake(1, "cut-short") }
       stop = checked_distance(block, index, 1)
       for start in starts {
         if start.centimetres(0) == stop { fail line.mistake(1, "zero-run") }
@@ -247,8 +248,12 @@ fn Earlier.grade_block(self, block: [Line]) -> List<Text> {
 pub data Output { lines: List<Text>, is_rejected: Bool }
 
 pub fn expected_output(log: [u8]) -> Output {
+  pieces = log.split('\n').list()
   var lines = List<Line>()
-  for index, raw in log.split('\n').list() { lines.push(split_line(index + 1, raw)) }
+  for index, raw in pieces {
+    lines.push(split_line(index + 1, raw, index < pieces.size - 1))
+  }
+
   lines.retain(line => line.words.size > 0)
 
   var earlier = Earlier {}, grades = List<Text>(), errors = List<Text>(), from = 0

@@ -7,7 +7,7 @@ import ./survey { Observation }
 import ./tokens { Token }
 import ./written_pipe { ClosedPipe, WrittenPipe, written_observation }
 
-// What one line says. It's `wrong` if it breaks R1 or R4.
+// What one line says. It's `wrong` if it breaks R1, R4 or R18.
 pub spec type Entry =
   | blank
   | grades(GradesLine)
@@ -19,7 +19,7 @@ pub spec type Entry =
   | abandon(distance: Distance)
   | wrong
 
-pub spec fn entry_in(tokens: [Token]) -> Entry {
+pub spec fn entry_in(tokens: [Token], has_lf: Bool) -> Entry {
   first = tokens.first() else return :blank
   statement = Statement.picked_by(first) else return :wrong
   match statement {
@@ -37,7 +37,7 @@ pub spec fn entry_in(tokens: [Token]) -> Entry {
       :wrong
     }
     :end => if statements.parse_end(tokens) succeeds { :end } else { :wrong }
-    :abandon => if statements.parse_abandon(tokens) returns distance {
+    :abandon => if has_lf and statements.parse_abandon(tokens) returns distance {
       :abandon(distance.value)
     } else {
       :wrong

@@ -49,6 +49,16 @@ wait
 cat good.txt good.txt > bad.txt
 check 1 '6:1: repeat\n7:6: repeat\n8:6: repeat\n' 'rejected\n' bad.txt
 
+# Each kind of input shows whether its last line had an LF.
+printf 'grades 5 10 20 40\npipe A down 30\nabandon 2' > cut.txt
+check 1 '3:9: cut-short\n' 'rejected\n' cut.txt
+check 1 '3:9: cut-short\n' 'rejected\n' - < cut.txt
+cat cut.txt | check 1 '3:9: cut-short\n' 'rejected\n' -
+{ cat cut.txt; echo; } > whole.txt
+check 0 'A total=0 grade=1 abandoned\n' '' whole.txt
+check 0 'A total=0 grade=1 abandoned\n' '' - < whole.txt
+cat whole.txt | check 0 'A total=0 grade=1 abandoned\n' '' -
+
 # Output that's lost must not look like success.
 if [ -w /dev/full ]; then
   code=0
