@@ -721,12 +721,7 @@ test "P11: a log that's cut at any byte is rejected, or its pipes get the same l
   sample: SampleLog,
 ) {
   log = sample.bytes()
-  whole = lines_of_each_pipe(log) else {
-    // A sample's only mistake can be a run that starts just where the camera stopped.
-    expect model.expected_output(log).lines.all(line => line.ends_with(": zero-run"))
-    return
-  }
-
+  whole = lines_of_each_pipe(log) else panic("a valid log was rejected")
   for size in 0..log.size {
     if lines_of_each_pipe(log[..size]) is some(kept) { expect kept == whole.first_items(kept.size) }
   }

@@ -132,15 +132,18 @@ table LineEnd   | text: Str {
   comment_line  | "\n\n# end\n"
 }
 
-// Tests try something at each byte of these logs, so they have to be short.
-type ShortPipe = SamplePipe where it.steps.size <= 6
-type FewBlocks = List<(ShortPipe, u8?)> where 1 <= it.size <= 3
+// A valid, rated log whose blocks may be abandoned, and whose lines end in various ways. It's short
+// enough for a test to try something at each of its bytes.
+pub data SampleLog { pipes: [SamplePipe; 2], cuts: [u8?; 2], line_ends: [LineEnd; 4] }
 
-// A rated log, some of whose blocks are abandoned, and whose lines end in various ways.
-pub data SampleLog { blocks: FewBlocks, line_ends: [LineEnd; 4] }
+// Keeps a few steps. The camera moves at each, so no run starts just where it's stopped.
+fn SamplePipe.shortened(self) -> SamplePipe {
+  steps = @steps.first_items(6).map(step => Step { ..step, gap: max(step.gap, 1) })
+  SamplePipe { ..self, steps }
+}
 
 pub fn SampleLog.bytes(self) -> List<u8> {
-  lines = abandoned(rated_lines(@blocks.map(block => block.0)), @blocks.map(block => block.1))
+  lines = abandoned(rated_lines(@pipes.map(pipe => pipe.shortened())), @cuts)
   var log = ""
   for index, line in lines { log.add("{line}{@line_ends[index % @line_ends.size].text}") }
   log.into_bytes()
