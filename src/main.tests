@@ -726,3 +726,28 @@ test "P11: a log that's cut at any byte is rejected, or its pipes get the same l
     if lines_of_each_pipe(log[..size]) is some(kept) { expect kept == whole.first_items(kept.size) }
   }
 }
+
+test "zero bytes from one comment to another don't make a pipe vanish" with scenarios {
+  opening = "{short_header}pipe A down 30\n1 DE # "
+  middle = "roots\n2 DE\nend\npipe B down 30\n1 DE # "
+  closing = "roots\n2 DE S1\n22 DE F1\nend\n"
+  with_tool(() => {
+    write_file("whole.txt", "{opening}{middle}{closing}")
+    expect run_command("whole.txt")
+      == CommandResult { stdout: "A total=4 grade=1\nB total=42 grade=5\n" }
+
+    write_file("zeroed.txt", "{opening}{"\u{0}".repeat(middle.size)}{closing}")
+    expect run_command("zeroed.txt") == rejected("4:8: bad-byte\n")
+  })
+}
+
+test "a lone CR in a comment doesn't hide the lines after it" with scenarios {
+  with_tool(() => {
+    expect run_command("-", "{short_header}pipe A down 30\n1 DE # roots\r2 DE S1\r22 DE F1\nend\n")
+      == rejected("4:13: bad-byte\n")
+    expect run_command(
+      "-",
+      "# survey\rgrades 5 10 20 40\rcode DE 2 run\rpipe A down 30\r1 DE\rend\r",
+    ) == rejected("1:9: bad-byte\n")
+  })
+}
