@@ -5,7 +5,7 @@ import ./declarations { Declarations }
 import ./diagnostics { Diagnostic }
 import ./statements { Statement }
 import ./tokens { Token, tokenize }
-import ./written_log { Entry, WrittenLog, entry_in, pipes_in, written_log }
+import ./written_log { Entry, WrittenLog, entry_in, is_damaged, pipes_in, written_log }
 import ./written_pipe { ClosedPipe }
 
 // P5: there's no way to report both.
@@ -92,6 +92,9 @@ pub fn Checker.new() -> Checker {
 // The line comes without its LF, and `has_lf` says whether it had one.
 pub fn Checker.add_line(edit self, line: [u8], has_lf: Bool) {
   claim @entries == old @entries + [entry_in(tokenize(line, @entries.size), has_lf)]
+
+  // P12: wherever in a line the damage is, and wherever the line is, the log has an error.
+  claim if is_damaged(line) { not @diagnostics.is_empty() }
 
   // No later line takes an error back.
   claim (old @diagnostics).is_prefix_of(@diagnostics)

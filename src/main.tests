@@ -751,3 +751,13 @@ test "a lone CR in a comment doesn't hide the lines after it" with scenarios {
     ) == rejected("1:9: bad-byte\n")
   })
 }
+
+test "P12: a log with a zero byte or a lone CR at any place is never graded" (sample: SampleLog) {
+  log = sample.bytes()
+  for at in 0..=log.size {
+    expect lines_of_each_pipe(concat([log[..at], "\u{0}", log[at..]])) is none
+    if at < log.size and log[at] != '\n' {
+      expect lines_of_each_pipe(concat([log[..at], "\r", log[at..]])) is none
+    }
+  }
+}

@@ -45,6 +45,11 @@ pub spec fn entry_in(tokens: [Token], has_lf: Bool) -> Entry {
   }
 }
 
+// P12: whether a line, without its LF, has a zero byte anywhere, or a CR anywhere but at its end.
+pub spec fn is_damaged(line: [u8]) -> Bool {
+  any at in 0..line.size { line[at] == 0 or (line[at] == '\r' and at < line.size - 1) }
+}
+
 // Some lines that break no rule so far.
 pub spec data WrittenLog {
   grades_line: GradesLine? = none,
