@@ -8,6 +8,9 @@
   inspector can write it as a point, `5 DE`. Should it be scored as a point without asking?
 
 ## Rules that must always hold
+Each rule on which logs are graded gives way to `cut-short` and `bad-byte` (R18 and R19), and to
+nothing else.
+
 1. A pipe is graded exactly when its distances are in range and in order, and its runs pair up (P1).
    `abandon` counts as a finish for each open run (R17).
 2. A pipe's grade is 1 plus the number of thresholds that its total reaches, so a worse pipe never
@@ -27,6 +30,9 @@
 12. A log without an `abandon` line gets the answers that it got before there was one (P10).
 13. Cut a valid log at any byte: it's either rejected, or each pipe printed has the same lines as
     uncut (P11).
+14. A log with a zero byte anywhere, or a CR anywhere but at a line's end, is never graded (P12).
+15. A log with neither `cut-short` nor `bad-byte` gets the answers that it got before there were such
+    errors (P13).
 
 ## Other rules that a user would notice
 - There are no options. Any one argument but `-` is a path, even `--help`.

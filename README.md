@@ -62,6 +62,10 @@ of `abandon 25.5`. Otherwise it's `cut-short`. To cure that, check the distance,
 line. A cut between blocks can't be noticed: the pipes before it are graded as usual, and those after
 it are left out with no warning.
 
+A zero byte in a comment is `bad-byte`, and so is a CR there that isn't at the line's end. Either can
+hide whole lines, so don't just delete it. For zero bytes, get a sound copy of the log. If its lines
+end in CR alone, change each CR to LF.
+
 It exits with 0 for grades, 1 for errors in the log, 2 for wrong arguments or an unreadable file,
 and 3 if its output can't be written. It reads a line at a time, so its memory grows with the longest
 line and the number of codes, pipes and errors, but not with the size of a block. A file that grows

@@ -4,7 +4,7 @@ import ./block { Block, GradedPipe }
 import ./declarations { Declarations }
 import ./diagnostics { Diagnostic }
 import ./statements { Statement }
-import ./tokens { Token, tokenize }
+import ./tokens { Token, check_comment, tokenize }
 import ./written_log { Entry, WrittenLog, entry_in, is_damaged, pipes_in, written_log }
 import ./written_pipe { ClosedPipe }
 
@@ -91,7 +91,7 @@ pub fn Checker.new() -> Checker {
 
 // The line comes without its LF, and `has_lf` says whether it had one.
 pub fn Checker.add_line(edit self, line: [u8], has_lf: Bool) {
-  claim @entries == old @entries + [entry_in(tokenize(line, @entries.size), has_lf)]
+  claim @entries == old @entries + [entry_in(line, tokenize(line, @entries.size), has_lf)]
 
   // P12: wherever in a line the damage is, and wherever the line is, the log has an error.
   claim if is_damaged(line) { not @diagnostics.is_empty() }
@@ -101,13 +101,17 @@ pub fn Checker.add_line(edit self, line: [u8], has_lf: Bool) {
 
   @line_number += 1
   line_tokens = tokenize(line, @line_number)
-  @entries = proof_only(@entries + [entry_in(line_tokens, has_lf)])
-  first = line_tokens.first() else return
-  statement = Statement.picked_by(first)
+  @entries = proof_only(@entries + [entry_in(line, line_tokens, has_lf)])
+  statement = if line_tokens.first() is some(first) { Statement.picked_by(first) } else { none }
   if statement == :pipe { @place.leave_unended(edit @diagnostics) }
 
   if @place is not :skipping {
-    @place.apply(statement, line_tokens, has_lf, edit @declarations, edit @pipes) catch diagnostic {
+    {
+      check_comment(line, @line_number)
+      if line_tokens.size > 0 {
+        @place.apply(statement, line_tokens, has_lf, edit @declarations, edit @pipes)
+      }
+    } catch diagnostic {
       @diagnostics.push(diagnostic)
       if statement == :pipe or @place is :inside(_) { @place = :skipping }
     }

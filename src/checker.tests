@@ -119,6 +119,32 @@ test "R18: a skipped abandon line isn't checked for its LF" {
     == "3:1: unknown-word"
 }
 
+test "R19: a comment's first bad byte is its line's only error" {
+  expect outcome(["x\u{0}\r #a\r\u{0}"]) == "1:7: bad-byte"
+  expect outcome(["x\u{0}\r #a\r"]) == "1:1: unknown-word"
+  expect outcome(["end #\u{0}\r "]) == "1:6: bad-byte"
+  expect cut_after("abandon 3 #\u{0}") == "5:12: bad-byte"
+}
+
+test "R19: a line with a bad byte declares nothing" {
+  expect outcome(["{grades}#\u{0}", "pipe A up 1"]) == "1:19: bad-byte, 2:1: no-grades"
+  expect outcome([grades, "pipe A up 1#\u{0}", "x", "pipe A up 1", "end"]) == "2:13: bad-byte"
+}
+
+test "R19: R3 and R12 apply by the line's first token, if it has one" {
+  opening = [grades, "code DE 1 run", "pipe A up 1", "1 DE S1"]
+  expect outcome(opening + ["pipe #\u{0}", "x"]) == "3:1: unended, 5:7: bad-byte"
+  expect outcome(opening + ["end #\u{0}", "x"]) == "5:6: bad-byte, 6:1: unknown-word"
+  expect outcome(opening + ["abandon 0 #\u{0}", "x"]) == "5:12: bad-byte, 6:1: unknown-word"
+  expect outcome(opening + ["#\u{0}", "x"]) == "5:2: bad-byte"
+  expect outcome(["#\u{0}", "x"]) == "1:2: bad-byte, 2:1: unknown-word"
+}
+
+test "R19: a skipped line's comment isn't checked" {
+  expect outcome([grades, "pipe A up 1", "x", "#\u{0}", "end #\u{0}"]) == "3:1: unknown-word"
+  expect outcome([grades, "pipe A up 1", "x", "pipe #\u{0}"]) == "3:1: unknown-word, 4:7: bad-byte"
+}
+
 fn outcome_checked_by_model(lines: [Text], has_last_lf: Bool = true) -> Text {
   actual = outcome(lines.map(line => line[..]), has_last_lf)
   log = lines.join("\n") + if has_last_lf { "\n" } else { "" }

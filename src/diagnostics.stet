@@ -6,6 +6,7 @@ pub data Position { line: Int, column: Int }
 pub Position is Ordered
 
 pub table Problem | word: Str {
+  bad_byte        | "bad-byte"
   unknown_word    | "unknown-word"
   misplaced       | "misplaced"
   unended         | "unended"

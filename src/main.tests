@@ -752,6 +752,46 @@ test "a lone CR in a comment doesn't hide the lines after it" with scenarios {
   })
 }
 
+test "R19: bad bytes in each kind of line" with scenarios {
+  log = """
+    grades 5 10 20 40
+    code DE 2 run
+    code CR 3 # \u{0}\u{0}
+    what # a\r\r
+    pipe A down 30
+    1 DE S1
+    end #\u{0}
+    code JD 4
+    pipe B down 30
+    1 JD
+    pipe C down 30 #\rx
+    1 XX
+    end
+    pipe C down 30
+    1 CR
+    2 DE # \u{0}
+    end
+    pipe D down 30
+    1 D\u{0}E
+    end
+    pipe E down 30
+     #\u{0}
+    1 XX
+    abandon 2
+    """
+  expected = """
+    3:13: bad-byte
+    4:9: bad-byte
+    7:6: bad-byte
+    9:1: unended
+    11:17: bad-byte
+    15:3: undeclared
+    19:3: malformed
+    22:3: bad-byte
+    """
+  with_tool(() => { expect run_command("-", log) == rejected("{expected}\n") })
+}
+
 test "P12: a log with a zero byte or a lone CR at any place is never graded" (sample: SampleLog) {
   log = sample.bytes()
   for at in 0..=log.size {

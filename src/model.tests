@@ -2,8 +2,21 @@
 // program, and has to stay that way.
 
 data Word { text: Text, column: Int }
-data Line { number: Int, words: List<Word>, has_lf: Bool }
+data Line { number: Int, words: List<Word>, has_lf: Bool, bad_column: Int? }
 data Mistake { message: Text }
+
+// R19
+fn first_bad_column(raw: [u8]) -> Int? {
+  var is_in_comment = false
+  for index, byte in raw {
+    if byte == '#' { is_in_comment = true }
+    if is_in_comment and (byte == 0 or (byte == '\r' and index != raw.size - 1)) {
+      return index + 1
+    }
+  }
+
+  none
+}
 
 fn split_line(number: Int, raw: [u8], has_lf: Bool) -> Line {
   var words = List<Word>(), is_in_word = false
@@ -18,10 +31,19 @@ fn split_line(number: Int, raw: [u8], has_lf: Bool) -> Line {
     is_in_word = not is_blank
   }
 
-  Line { number, words, has_lf }
+  Line { number, words, has_lf, bad_column: first_bad_column(raw) }
 }
 
 fn Line.word(self, index: Int) -> Str { @words[index].text }
+
+// A line with a bad byte counts even if it has no words.
+fn Line.keyword(self) -> Str {
+  if @words.is_empty() { "" } else { @word(0) }
+}
+
+fn Line.check_bytes(self) {
+  if @bad_column is some(column) { fail Mistake { message: "{@number}:{column}: bad-byte" } }
+}
 
 fn Line.mistake(self, index: Int, problem: Str) -> Mistake {
   Mistake { message: "{@number}:{@words[index].column}: {problem}" }
@@ -93,6 +115,7 @@ fn Earlier.named(self, keyword: Str, name: Str) -> Line? {
 fn Earlier.code(self, name: Str) -> Line? { @named("code", name) else @named("service", name) }
 
 fn Earlier.declare(edit self, line: Line) {
+  line.check_bytes()
   if line.word(0) == "grades" {
     line.check_shapes([:keyword, :number, :number, :number, :number])
     if @grades() is not none { fail line.mistake(0, "repeat") }
@@ -199,6 +222,7 @@ fn Earlier.grade_block(self, block: [Line]) -> List<Text> {
   var defects = List<Defect>(), starts = List<Line>()
   for index in 1..block.size {
     line = block[index]
+    line.check_bytes()
     if line.word(0) == "end" {
       line.check_shapes([:keyword])
       if starts.size > 0 { fail starts[0].mistake(2, "unclosed") }
@@ -254,15 +278,15 @@ pub fn expected_output(log: [u8]) -> Output {
     lines.push(split_line(index + 1, raw, index < pieces.size - 1))
   }
 
-  lines.retain(line => line.words.size > 0)
+  lines.retain(line => line.words.size > 0 or line.bad_column is not none)
 
   var earlier = Earlier {}, grades = List<Text>(), errors = List<Text>(), from = 0
   while from < lines.size {
     // A block reaches equally far whether or not it has an error.
-    is_block = lines[from].word(0) == "pipe"
+    is_block = lines[from].keyword() == "pipe"
     var to = from + 1
-    while is_block and to < lines.size and lines[to - 1].word(0) is not "end" | "abandon" {
-      if lines[to].word(0) == "pipe" { break }
+    while is_block and to < lines.size and lines[to - 1].keyword() is not "end" | "abandon" {
+      if lines[to].keyword() == "pipe" { break }
       to += 1
     }
 

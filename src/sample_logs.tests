@@ -153,6 +153,7 @@ pub const spare_words: List<Text> = [
   "grades", "code", "pipe", "end", "run", "up", "down", "P0", "CR", "DE", "FL", "XX", "S1", "F1",
   "S10", "F10", "S99", "F99", "S01", "F100", "0", "0.00", "1", "01.5", "100", "101", "9999.99",
   "10000", "1000000", "1.", "#", "\r", "", "service", "OB", "peaks", "structural", "abandon",
+  "#\0", "#\rx",
 ]
 
 // Positions wrap around, so that any value does something.

@@ -1,7 +1,8 @@
-// Splits a line into tokens.
-import ./diagnostics { Position }
+// Splits a line into tokens, and checks its comment.
+import ./diagnostics { Diagnostic, Position }
 
 const blanks = ascii_set(" \t")
+const bad_bytes = ascii_set("\u{0}\r")
 
 // The longest statement has six tokens, and only the first extra one is ever reported.
 const max_tokens = 7
@@ -48,6 +49,9 @@ spec fn is_next_token(content: [u8], offset: Int, token: Token) -> Bool {
     and (to == content.size or is_blank(content[to]))
 }
 
+// Returns what comes before and after a line's first `#`, without the final CR.
+fn cut_at_comment(line: [u8]) -> ([u8], [u8]?) { (line.strip_suffix("\r") else line).cut('#') }
+
 // Returns a line's first `max_tokens` tokens. The line comes without its LF.
 pub fn tokenize(line: [u8], line_number: Int) -> List<Token> {
   spec text = content_of(line)
@@ -57,7 +61,7 @@ pub fn tokenize(line: [u8], line_number: Int) -> List<Token> {
   // Nothing is overlooked in a line that's short enough to be a statement.
   claim result.size >= 7 or is_blank_between(text, end_of(result, result.size), text.size)
 
-  (content, _) = (line.strip_suffix("\r") else line).cut('#')
+  (content, _) = cut_at_comment(line)
   var tokens = List<Token>(), offset = content.skip(0, blanks)
   while offset < content.size and tokens.size < max_tokens {
     invariant is_blank_between(content, end_of(tokens, tokens.size), offset)
@@ -73,4 +77,31 @@ pub fn tokenize(line: [u8], line_number: Int) -> List<Token> {
   }
 
   tokens
+}
+
+// R19: whether the byte at this offset is in a comment, and isn't allowed there.
+spec fn is_bad_byte(line: [u8], offset: Int) -> Bool {
+  content_of(line).size <= offset < line.size
+    and (line[offset] == 0 or (line[offset] == '\r' and offset < line.size - 1))
+}
+
+pub spec fn has_bad_comment(line: [u8]) -> Bool {
+  any offset in 0..line.size { is_bad_byte(line, offset) }
+}
+
+// A comment with a zero byte or a lone CR may have swallowed other lines. The line comes without
+// its LF.
+pub fn check_comment(line: [u8], line_number: Int) {
+  claim fails == has_bad_comment(line)
+  claim if fails Diagnostic(error) {
+    error.problem == :bad_byte
+      and error.at.line == line_number
+      and is_bad_byte(line, error.at.column - 1)
+      and every offset in 0..error.at.column - 1 { not is_bad_byte(line, offset) }
+  }
+
+  (content, some(comment)) = cut_at_comment(line) else return
+  offset = comment.find_in(bad_bytes) else return
+  hash_column = content.size + 1
+  fail Diagnostic(:bad_byte, Position { line: line_number, column: hash_column + 1 + offset })
 }

@@ -11,9 +11,22 @@ test "no other byte separates tokens" { expect listed("a\u{b}b\u{c}c") == "1=a\u
 
 test "a column counts bytes" { expect listed("é x") == "1=é 4=x" }
 
-test "a comment can start anywhere, and hold any bytes" {
+test "a comment can start anywhere, and has no tokens, whatever its bytes" {
   expect listed("1 CR#S1 # x") == "1=1 3=CR"
   expect listed(['#', 0, 0xff, '\r', 'x']) == ""
+}
+
+test "R19: a comment may hold any byte but a zero or a CR" {
+  byte = u8(each(0..256))
+  line = concat(["1 # é", [byte], "#\r"])
+  if byte == 0 or byte == '\r' {
+    expect check_comment(line, 3) fails Diagnostic {
+      problem: :bad_byte,
+      at: Position { line: 3, column: 7 },
+    }
+  } else {
+    expect check_comment(line, 3) succeeds
+  }
 }
 
 test "one CR is dropped, and only at the line's end" {

@@ -4,10 +4,10 @@ import ./declarations { may_add_code, may_add_grades, may_add_peaks, may_add_pip
 import ./scoring { Distance }
 import ./statements { CodeLine, GradesLine, ObservationLine, PeaksLine, PipeLine, Statement }
 import ./survey { Observation }
-import ./tokens { Token }
+import ./tokens { Token, has_bad_comment }
 import ./written_pipe { ClosedPipe, WrittenPipe, written_observation }
 
-// What one line says. It's `wrong` if it breaks R1, R4 or R18.
+// What one line says. It's `wrong` if it breaks R1, R4, R18 or R19.
 pub spec type Entry =
   | blank
   | grades(GradesLine)
@@ -19,7 +19,8 @@ pub spec type Entry =
   | abandon(distance: Distance)
   | wrong
 
-pub spec fn entry_in(tokens: [Token], has_lf: Bool) -> Entry {
+pub spec fn entry_in(text: [u8], tokens: [Token], has_lf: Bool) -> Entry {
+  if has_bad_comment(text) { return :wrong }
   first = tokens.first() else return :blank
   statement = Statement.picked_by(first) else return :wrong
   match statement {

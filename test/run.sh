@@ -27,7 +27,7 @@ check 2 '' 'unreadable\n' --help
 check 2 '' 'unreadable\n' .
 check 2 '' 'unreadable\n' - < .
 
-printf 'grades 5 10 20 40\ncode CR 5\npipe A down 30\n1.5 CR # \377\000\nend\n' > good.txt
+printf 'grades 5 10 20 40\ncode CR 5\npipe A down 30\n1.5 CR # \377\001\nend\n' > good.txt
 graded='A total=5 grade=2\n'
 check 0 "$graded" '' good.txt
 check 0 "$graded" '' - < good.txt
@@ -48,6 +48,9 @@ wait
 
 cat good.txt good.txt > bad.txt
 check 1 '6:1: repeat\n7:6: repeat\n8:6: repeat\n' 'rejected\n' bad.txt
+
+tr '\001' '\000' < good.txt > zeroed.txt
+check 1 '4:11: bad-byte\n' 'rejected\n' zeroed.txt
 
 # Each kind of input shows whether its last line had an LF.
 printf 'grades 5 10 20 40\npipe A down 30\nabandon 2' > cut.txt
