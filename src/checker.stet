@@ -5,7 +5,9 @@ import ./declarations { Declarations }
 import ./diagnostics { Diagnostic }
 import ./statements { Statement }
 import ./tokens { Token, check_comment, tokenize }
-import ./written_log { Entry, WrittenLog, entry_in, is_damaged, pipes_in, written_log }
+import ./written_log {
+  Entry, WrittenLog, damaged_line_is_wrong, entry_in, is_damaged, pipes_in, written_log,
+}
 import ./written_pipe { ClosedPipe }
 
 // P5: there's no way to report both.
@@ -102,6 +104,7 @@ pub fn Checker.add_line(edit self, line: [u8], has_lf: Bool) {
   @line_number += 1
   line_tokens = tokenize(line, @line_number)
   @entries = proof_only(@entries + [entry_in(line, line_tokens, has_lf)])
+  proof damaged_line_is_wrong(line, line_tokens, has_lf)
   statement = if line_tokens.first() is some(first) { Statement.picked_by(first) } else { none }
   if statement == :pipe { @place.leave_unended(edit @diagnostics) }
 

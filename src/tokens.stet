@@ -1,4 +1,6 @@
 // Splits a line into tokens, and checks its comment.
+part proofs/tokens
+
 import ./diagnostics { Diagnostic, Position }
 
 const blanks = ascii_set(" \t")

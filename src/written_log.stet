@@ -1,10 +1,12 @@
 // What the spec says of a whole log: when it's valid, and which pipes it has. Only claims use this,
 // and it has to stay apart from the code that it judges.
+part proofs/written_log
+
 import ./declarations { may_add_code, may_add_grades, may_add_peaks, may_add_pipe, thresholds_in }
 import ./scoring { Distance }
 import ./statements { CodeLine, GradesLine, ObservationLine, PeaksLine, PipeLine, Statement }
 import ./survey { Observation }
-import ./tokens { Token, has_bad_comment }
+import ./tokens { Token, are_tokens_of, has_bad_comment, some_token_has }
 import ./written_pipe { ClosedPipe, WrittenPipe, written_observation }
 
 // What one line says. It's `wrong` if it breaks R1, R4, R18 or R19.
@@ -49,6 +51,22 @@ pub spec fn entry_in(text: [u8], tokens: [Token], has_lf: Bool) -> Entry {
 // P12: whether a line, without its LF, has a zero byte anywhere, or a CR anywhere but at its end.
 pub spec fn is_damaged(line: [u8]) -> Bool {
   any at in 0..line.size { line[at] == 0 or (line[at] == '\r' and at < line.size - 1) }
+}
+
+// P12: no statement can hold such a byte, in a token or in its comment.
+pub proof fn damaged_line_is_wrong(line: [u8], tokens: [Token], has_lf: Bool) {
+  require are_tokens_of(line, tokens)
+  claim if is_damaged(line) { entry_in(line, tokens, has_lf) is :wrong }
+
+  if entry_in(line, tokens, has_lf) is :wrong { return }
+  statements_are_clean(line, tokens, has_lf)
+  prove every at in 0..line.size {
+    line[at] != 0 and (line[at] != '\r' or at == line.size - 1)
+  } by {
+    if line[at] == 0 or (line[at] == '\r' and at < line.size - 1) {
+      some_token_has(line, tokens, at)
+    }
+  }
 }
 
 // Some lines that break no rule so far.

@@ -1,0 +1,11 @@
+// Lemmas for the claims on damaged logs.
+part of written_log
+
+spec fn is_clean(token: Token) -> Bool {
+  every byte in token.bytes { byte != 0 and byte != '\r' }
+}
+
+proof fn statements_are_clean(line: [u8], tokens: [Token], has_lf: Bool) {
+  require entry_in(line, tokens, has_lf) is not :wrong
+  claim tokens.size < 7 and every token in tokens { is_clean(token) }
+}
