@@ -6,7 +6,7 @@ import ./declarations { may_add_code, may_add_grades, may_add_peaks, may_add_pip
 import ./scoring { Distance }
 import ./statements { CodeLine, GradesLine, ObservationLine, PeaksLine, PipeLine, Statement }
 import ./survey { Observation }
-import ./tokens { Token, are_tokens_of, has_bad_comment, some_token_has }
+import ./tokens { Token, are_tokens_of, cut_keeps_first_byte, has_bad_comment, some_token_has }
 import ./written_pipe { ClosedPipe, WrittenPipe, written_observation }
 
 // What one line says. It's `wrong` if it breaks R1, R4, R18 or R19.
@@ -183,5 +183,45 @@ spec fn closings_in(entry: Entry) -> [Bool] {
     :end => [false]
     :abandon(_) => [true]
     else => []
+  }
+}
+
+// Whether a cut log is rejected, or else has just the first few of a valid log's pipes, unchanged.
+spec fn is_harmless_cut(cut: [Entry], whole: [Entry]) -> Bool {
+  if pipes_in(whole) is some(pipes) and pipes_in(cut) is some(kept) {
+    kept.is_prefix_of(pipes)
+  } else {
+    true
+  }
+}
+
+// P11: a cut is harmless, whether it comes just before the line at `index` or leaves `size` of that
+// line's bytes.
+pub proof fn cuts_are_harmless(
+  entries: [Entry],
+  index: Int,
+  line: [u8],
+  tokens: [Token],
+  has_lf: Bool,
+  size: Int,
+  cut_tokens: [Token],
+) {
+  require 0 <= index < entries.size, entries[index] == entry_in(line, tokens, has_lf)
+  require 0 <= size <= line.size,
+    are_tokens_of(line, tokens),
+    are_tokens_of(line[..size], cut_tokens)
+
+  spec cut_entry = entry_in(line[..size], cut_tokens, has_lf: false)
+  claim is_harmless_cut(entries[..index], entries)
+  claim is_harmless_cut(entries[..index] + [cut_entry], entries)
+
+  pipes_are_only_added(entries, index)
+  pipes_are_only_added(entries, index + 1)
+
+  // Without an LF, only `end` closes a block, and no other statement begins as it does.
+  if cut_entry is :end {
+    cut_keeps_first_byte(line, tokens, size, cut_tokens)
+    prove tokens[0].bytes[0] == 'e'
+    prove entries[index] is :end | :wrong
   }
 }

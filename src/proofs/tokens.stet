@@ -35,3 +35,19 @@ proof fn some_early_token_has(text: [u8], tokens: [Token], count: Int, offset: I
     prove last.bytes[offset - (last.at.column - 1)] == text[offset]
   }
 }
+
+// If a line's first `size` bytes have a token, the whole line's first token begins in the same way.
+pub proof fn cut_keeps_first_byte(line: [u8], tokens: [Token], size: Int, cut_tokens: [Token]) {
+  require 0 <= size <= line.size, are_tokens_of(line, tokens)
+  require are_tokens_of(line[..size], cut_tokens), cut_tokens.size > 0
+  claim tokens.size > 0 and tokens[0].bytes.first() == cut_tokens[0].bytes.first()
+
+  (text, cut_text) = (content_of(line), content_of(line[..size]))
+  prove cut_text.is_prefix_of(text)
+  prove is_next_token(cut_text, 0, cut_tokens[0])
+  from = cut_tokens[0].at.column - 1
+  prove cut_tokens[0].bytes[0] == text[from] and not is_blank(text[from])
+  prove tokens.size > 0 and is_next_token(text, 0, tokens[0])
+  prove tokens[0].bytes[0] == text[tokens[0].at.column - 1]
+  prove tokens[0].at.column - 1 == from
+}
