@@ -14,26 +14,6 @@ pub proof fn some_token_has(line: [u8], tokens: [Token], offset: Int) {
   require 0 <= offset < line.size
   require line[offset] == 0 or (line[offset] == '\r' and offset < line.size - 1)
   claim any token in tokens { token.bytes.has(line[offset]) }
-
-  prove not is_bad_byte(line, offset)
-
-  some_early_token_has(content_of(line), tokens, tokens.size, offset)
-}
-
-proof fn some_early_token_has(text: [u8], tokens: [Token], count: Int, offset: Int) {
-  require every index, token in tokens { is_next_token(text, end_of(tokens, index), token) }
-  require 0 <= count <= tokens.size, 0 <= offset < end_of(tokens, count)
-  require offset < text.size, not is_blank(text[offset])
-  decreases count
-  claim any token in tokens { token.bytes.has(text[offset]) }
-
-  if offset < end_of(tokens, count - 1) {
-    some_early_token_has(text, tokens, count - 1, offset)
-  } else {
-    last = tokens[count - 1]
-    prove is_next_token(text, end_of(tokens, count - 1), last)
-    prove last.bytes[offset - (last.at.column - 1)] == text[offset]
-  }
 }
 
 // If a line's first `size` bytes have a token, the whole line's first token begins in the same way.
@@ -44,10 +24,4 @@ pub proof fn cut_keeps_first_byte(line: [u8], tokens: [Token], size: Int, cut_to
 
   (text, cut_text) = (content_of(line), content_of(line[..size]))
   prove cut_text.is_prefix_of(text)
-  prove is_next_token(cut_text, 0, cut_tokens[0])
-  from = cut_tokens[0].at.column - 1
-  prove cut_tokens[0].bytes[0] == text[from] and not is_blank(text[from])
-  prove tokens.size > 0 and is_next_token(text, 0, tokens[0])
-  prove tokens[0].bytes[0] == text[tokens[0].at.column - 1]
-  prove tokens[0].at.column - 1 == from
 }
