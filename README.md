@@ -69,7 +69,9 @@ end in CR alone, change each CR to LF.
 It exits with 0 for grades, 1 for errors in the log, 2 for wrong arguments or an unreadable file,
 and 3 if its output can't be written. It reads a line at a time, so its memory grows with the longest
 line and the number of codes, pipes and errors, but not with the size of a block. A file that grows
-during a run is checked only as far as it reached when it was opened, with no warning.
+during a run is checked only as far as it reached when it was opened, with no warning. A file that's
+overwritten in place during a run can be graded as a mix of its old and new contents, also with no
+warning. So check a log only when nothing is writing to it.
 
 ## Proved
 The proofs follow a log from each line that's read to what's printed. They assume that Stet's library
