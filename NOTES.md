@@ -1,14 +1,10 @@
 # Notes
 
 ## Open questions about the spec
-- **R17: what of a run that starts just where the camera stopped,** as in `5 DE S1` and then
-  `abandon 5`? The ticket says that open runs are no error, but this one would finish where it starts,
-  which rule 1 below doesn't allow. It would also score nothing, so the very defect that stopped the
-  camera could leave a pipe at grade 1. Here it's `zero-run` at the `abandon` line's DISTANCE, and the
-  inspector can write it as a point, `5 DE`. Should it be scored as a point without asking?
+None.
 
 ## Rules that must always hold
-Each rule on which logs are graded gives way to `cut-short` and `bad-byte` (R18 and R19), and to
+Each rule on which logs are graded gives way to `cut-short` and `bad-byte` (R18 and R19), and in
 nothing else.
 
 1. A pipe is graded exactly when its distances are in range and in order, and its runs pair up (P1).
@@ -18,8 +14,8 @@ nothing else.
 3. A run counts for every metre that it has begun and no more, and totals are exact (P3, R13).
 4. A pipe gets the same total and grade whichever way the camera went (P4).
 5. I get grades or errors, never both, whatever is in the file (P5).
-6. Each error points at the line and column that I have to correct, and one mistake in a block
-   doesn't set off others (R1 to R12, R14 and R17).
+6. Each error has the spec's word and position, and the rest of its block is skipped as R12 says
+   (R1 to R12, R14 and R17 to R19).
 7. My files are never changed, and nothing is read but the log that I named.
 8. The peak is the pipe's true worst metre: the stretch at D scores P, and no stretch scores more,
    wherever it might begin. P is never above T (P6).
@@ -27,7 +23,8 @@ nothing else.
    only D (P7).
 10. A pipe's structural and service totals add up to its total (P8).
 11. A pipe's lines say `abandoned` exactly when its block was closed by `abandon` (P9).
-12. A log without an `abandon` line gets the answers that it got before there was one (P10).
+12. A log without an `abandon` line gets the answers that it got before there was one, unless it has
+    a `bad-byte` (P10).
 13. Cut a valid log at any byte: it's either rejected, or each pipe printed has the same lines as
     uncut (P11).
 14. A log with a zero byte anywhere, or a CR anywhere but at a line's end, is never graded (P12).

@@ -66,6 +66,10 @@ A zero byte in a comment is `bad-byte`, and so is a CR there that isn't at the l
 hide whole lines, so don't just delete it. For zero bytes, get a sound copy of the log. If its lines
 end in CR alone, change each CR to LF.
 
+Each error has the spec's word and position, and the rest of its block is skipped as R12 says. The
+slip itself may be on an earlier line. If `25` is written for `2.5`, a `3` after it gets `order`, and
+a misspelt `abandon` skips a `code` line after it, so that code is later `undeclared`.
+
 It exits with 0 for grades, 1 for errors in the log, 2 for wrong arguments or an unreadable file,
 and 3 if its output can't be written. It reads a line at a time, so its memory grows with the longest
 line and the number of codes, pipes and errors, but not with the size of a block. A file that grows
