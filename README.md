@@ -80,7 +80,8 @@ warning. So check a log only when nothing is writing to it.
 ## Proved
 The proofs follow a log from each line that's read to what's printed. They assume that Stet's library
 is right, and that memory doesn't run out. The two main gaps, which are only tested, are that the
-lines read are the whole of the log that you named, and which errors a rejected log gets.
+lines read, with their LFs, are the whole of the log that you named, and which errors a rejected log
+gets.
 
 The proofs use their own wording of the spec, so read that beside SPEC.md. It's in src/written_*.stet,
 and in the `spec fn`s and claims of the files below. Labels such as P5 and R13 are SPEC.md's.
@@ -121,12 +122,18 @@ Ratings:
   and thresholds get the same ratings (P7).
 
 Abandoned surveys:
-- **`abandon` is accepted exactly when** its distance is in range and in order, and no open run
-  starts there (R17, src/block.stet).
+- **`abandon` is accepted exactly when** its line ends in LF and has no bad byte, its distance is in
+  range and in order, and no open run starts there (R17 to R19, src/block.stet and src/checker.stet).
 - **Nothing that was observed is lost.** The pipe is scored as if each open run had a finish at that
   distance, and all of the rules above on totals, grades and ratings hold for it (R17).
 - **Each of a pipe's lines ends with `abandoned`** if its block was closed by `abandon`, and none does
   if it was closed by `end` (P9).
+
+Damaged logs (src/written_log.stet and src/checker.stet):
+- **A valid log that's cut is either rejected, or has just its first pipes, unchanged,** whether the
+  cut is between lines or at any byte of one (P11). Noticing that a line has no LF is only tested.
+- **A log is never graded if a line has a zero byte, or a CR anywhere but at its end,** in a comment
+  or outside one (P12).
 
 The command (src/main.stet):
 - **It opens a log only if it has exactly one argument,** and takes standard input just when that's
@@ -140,16 +147,17 @@ The command (src/main.stet):
 ## Only tested
 - Which errors a rejected log gets: their words, lines and columns, and which lines are skipped after
   an error (R12). A line's parser is proved to find the right `missing`, `surplus` or `malformed`
-  error, but that this error is the one printed is only tested too. These have examples, and are
-  compared with a separate plain model of the spec (src/model.tests) on generated logs and on
-  thousands of single slips in one log.
-- That the argument becomes the right path, and that the lines read are the whole input, split at
-  each LF. The whole command is compared with the model on generated and awkward bytes
-  (src/main.tests).
+  error, and a comment's check to find its first `bad-byte`, but that this error is the one printed
+  is only tested too. These have examples, and are compared with a separate plain model of the spec
+  (src/model.tests) on generated logs and on thousands of single slips in one log.
+- That the argument becomes the right path, that the lines read are the whole input, split at each
+  LF, and that a last line with no LF is told from one that has it. The whole command is compared with
+  the model on generated and awkward bytes. Generated logs are also cut at each byte, and given a zero
+  byte or a CR there (src/main.tests).
 - That a log which is rewritten backward, with its starts and finishes swapped, has the same points
   and runs, and so gives the same output (src/main.tests).
-- P10, that logs without `abandon` get the answers that they got before. The earlier examples are
-  still tests, but no proof compares the two versions.
+- P10 and P13, that `abandon`, `cut-short` and `bad-byte` changed no other log's answers. The earlier
+  examples are still tests, but no proof compares the versions.
 - The words on standard error, and which failure gets 2, 3 or 141 (src/main.tests and test/run.sh).
 - Odd paths and very large logs, on the built program (test/). A rating keeps at most 100 distances
   (src/peak_finder.tests). Time and memory are only measured by hand.
