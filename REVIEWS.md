@@ -1,5 +1,9 @@
 # Reviews
 
+The owner has since decided all ten cases below. Case 1 is now `cut-short`, and 2 and 8 are
+`bad-byte`. README.md gives case 5 as a limit, and NOTES.md's rule 6 was reworded for 6 and 10. The
+rest stay as built.
+
 ## 2027-01-06, at 4e5bde3
 **No bug found.**
 
