@@ -9,12 +9,34 @@ import ./sample_logs {
 
 fn with_tool(scene: fn()) { scenarios.run(main, autostart: false, scene) }
 
-test "an empty log has no grades and no errors" with scenarios {
+fn run_on_stdin(log: [u8]) -> CommandResult {
+  var outcome = CommandResult {}
+  with_tool(() => { outcome = run_command("-", log) })
+  outcome
+}
+
+// This also expects that the file is left as it was.
+fn run_on_file(log: Str, name: Str = "log.txt") -> CommandResult {
+  var outcome = CommandResult {}
   with_tool(() => {
-    write_file("empty.txt", "")
-    expect run_command("empty.txt") == CommandResult {}
-    expect run_command("-") == CommandResult {}
+    write_file(name, log)
+    outcome = run_command(name)
+    expect read_file(name) == log
   })
+
+  outcome
+}
+
+// What the command gives when it prints these grades or errors. The last LF is added here.
+fn graded(lines: Str) -> CommandResult { CommandResult { stdout: "{lines}\n" } }
+
+fn rejected(lines: Str) -> CommandResult {
+  CommandResult { exit_code: 1, stdout: "{lines}\n", stderr: "rejected\n" }
+}
+
+test "an empty log has no grades and no errors" with scenarios {
+  expect run_on_file("") == CommandResult {}
+  expect run_on_stdin("") == CommandResult {}
 }
 
 test "there has to be exactly one argument" with scenarios {
@@ -33,43 +55,29 @@ test "a missing file or a folder is unreadable" with scenarios {
 
 const header = "grades 5 10 20 40\ncode CR 3\ncode DE 2 run\n"
 
-fn rejected(stdout: Str) -> CommandResult {
-  CommandResult { exit_code: 1, stdout, stderr: "rejected\n" }
-}
-
 test "a named file is graded, and left as it was" with scenarios {
-  with_tool(() => {
-    log = "{header}pipe A1 down 30\n1.5 CR\n2 DE S1\n5.01 DE F1\nend\n"
-    write_file("a.txt", log)
-    expect run_command("a.txt") == CommandResult { stdout: "A1 total=11 grade=3\n" }
-    expect read_file("a.txt") == log
-  })
+  log = "{header}pipe A1 down 30\n1.5 CR\n2 DE S1\n5.01 DE F1\nend\n"
+  expect run_on_file(log) == graded("A1 total=11 grade=3")
 }
 
 test "the given examples that are graded" with scenarios {
-  with_tool(() => {
-    expect run_command("-", "{header}pipe B up 30\n20 DE S1\n17.0 DE F1\n0 CR\nend\n")
-      == CommandResult { stdout: "B total=9 grade=2\n" }
+  expect run_on_stdin("{header}pipe B up 30\n20 DE S1\n17.0 DE F1\n0 CR\nend\n")
+    == graded("B total=9 grade=2")
 
-    log = "{header}pipe A down 30 # edge\n30 CR\n30.00 DE\nend\n\npipe B up 1\nend"
-    expect run_command("-", log)
-      == CommandResult { stdout: "A total=5 grade=2\nB total=0 grade=1\n" }
-  })
+  log = "{header}pipe A down 30 # edge\n30 CR\n30.00 DE\nend\n\npipe B up 1\nend"
+  expect run_on_stdin(log) == graded("A total=5 grade=2\nB total=0 grade=1")
 }
 
 test "the given examples that are rejected" with scenarios {
-  with_tool(() => {
-    expect run_command("-", "{header}pipe B up 30\n17 DE S1\n20 DE F1\nend\n")
-      == rejected("6:1: order\n")
-    expect run_command("-", "{header}pipe A down 30\n1 DE S1\n2 DE S2\n3 DE F2\nend\n")
-      == rejected("5:6: unclosed\n")
+  expect run_on_stdin("{header}pipe B up 30\n17 DE S1\n20 DE F1\nend\n") == rejected("6:1: order")
+  expect run_on_stdin("{header}pipe A down 30\n1 DE S1\n2 DE S2\n3 DE F2\nend\n")
+    == rejected("5:6: unclosed")
 
-    mismatched = "{header}code FL 1 run\npipe A down 30\n1 DE S1\n2 FL F1\nend\npipe B up\nend\n"
-    expect run_command("-", mismatched) == rejected("7:3: mismatch\n9:10: missing\n")
+  mismatched = "{header}code FL 1 run\npipe A down 30\n1 DE S1\n2 FL F1\nend\npipe B up\nend\n"
+  expect run_on_stdin(mismatched) == rejected("7:3: mismatch\n9:10: missing")
 
-    unended = "grades 5 10 20 40\ncode CR 3\npipe A down 30\n1 CR\npipe B down 30\n1 CR S1\nend\n"
-    expect run_command("-", unended) == rejected("3:1: unended\n6:6: not-run\n")
-  })
+  unended = "grades 5 10 20 40\ncode CR 3\npipe A down 30\n1 CR\npipe B down 30\n1 CR S1\nend\n"
+  expect run_on_stdin(unended) == rejected("3:1: unended\n6:6: not-run")
 }
 
 test "R7 and R14: wrong service and peaks lines" with scenarios {
@@ -106,7 +114,7 @@ test "R7 and R14: wrong service and peaks lines" with scenarios {
     14:1: no-grades
     17:1: repeat
     """
-  with_tool(() => { expect run_command("-", log) == rejected("{expected}\n") })
+  expect run_on_stdin(log) == rejected(expected)
 }
 
 test "R2 and R10: service and peaks lines in a block, and service runs" with scenarios {
@@ -144,24 +152,19 @@ test "R2 and R10: service and peaks lines in a block, and service runs" with sce
     20:6: not-run
     24:5: surplus
     """
-  with_tool(() => { expect run_command("-", log) == rejected("{expected}\n") })
+  expect run_on_stdin(log) == rejected(expected)
 }
 
 test "a line loses one CR, and keeps a byte-order mark" with scenarios {
-  with_tool(() => {
-    expect run_command("-", "grades 1 2 3 4\r\npipe A up 1\r\nend\r")
-      == CommandResult { stdout: "A total=0 grade=1\n" }
-    expect run_command("-", "grades 1 2 3 4\r\r\n") == rejected("1:14: malformed\n")
-    expect run_command("-", "\u{feff}grades 1 2 3 4\n") == rejected("1:1: unknown-word\n")
-  })
+  expect run_on_stdin("grades 1 2 3 4\r\npipe A up 1\r\nend\r") == graded("A total=0 grade=1")
+  expect run_on_stdin("grades 1 2 3 4\r\r\n") == rejected("1:14: malformed")
+  expect run_on_stdin("\u{feff}grades 1 2 3 4\n") == rejected("1:1: unknown-word")
 }
 
 test "P4: a mirrored pipe has the same total and grade" (pipes: List<SamplePipe>) with scenarios {
-  with_tool(() => {
-    original = run_command("-", valid_lines(pipes).join("\n"))
-    expect original.exit_code == 0 and original.stdout.count("\n") == pipes.size
-    expect run_command("-", valid_lines(pipes.map(pipe => pipe.mirrored())).join("\n")) == original
-  })
+  original = run_on_stdin(valid_lines(pipes).join("\n"))
+  expect original.exit_code == 0 and original.stdout.count("\n") == pipes.size
+  expect run_on_stdin(valid_lines(pipes.map(pipe => pipe.mirrored())).join("\n")) == original
 }
 
 fn without_places(output: Str) -> Text {
@@ -171,25 +174,21 @@ fn without_places(output: Str) -> Text {
 test "P7: the camera's direction changes nothing, and mirroring only D" (samples: List<SamplePipe>)
     with scenarios {
   pipes = samples.map(pipe => pipe.crowded())
-  with_tool(() => {
-    original = run_command("-", rated_lines(pipes).join("\n"))
-    expect original.exit_code == 0 and original.stdout.count("\n") == 3 * pipes.size
-    expect run_command("-", turned_around(rated_lines(pipes)).join("\n")) == original
+  original = run_on_stdin(rated_lines(pipes).join("\n"))
+  expect original.exit_code == 0 and original.stdout.count("\n") == 3 * pipes.size
+  expect run_on_stdin(turned_around(rated_lines(pipes)).join("\n")) == original
 
-    mirror = run_command("-", rated_lines(pipes.map(pipe => pipe.mirrored())).join("\n"))
-    expect without_places(mirror.stdout) == without_places(original.stdout)
-  })
+  mirror = run_on_stdin(rated_lines(pipes.map(pipe => pipe.mirrored())).join("\n"))
+  expect without_places(mirror.stdout) == without_places(original.stdout)
 }
 
 test "P4 and P7: mirroring an abandoned pipe changes only D" (pipe: SamplePipe, cut: u8)
     with scenarios {
-  with_tool(() => {
-    original = run_command("-", abandoned(rated_lines([pipe]), [cut]).join("\n") + "\n")
-    expect original.stdout.count(" abandoned\n") == 3 or original.stdout.ends_with(":9: zero-run\n")
+  original = run_on_stdin(abandoned(rated_lines([pipe]), [cut]).join("\n") + "\n")
+  expect original.stdout.count(" abandoned\n") == 3 or original.stdout.ends_with(":9: zero-run\n")
 
-    mirror = run_command("-", abandoned(rated_lines([pipe.mirrored()]), [cut]).join("\n") + "\n")
-    expect without_places(mirror.stdout) == without_places(original.stdout)
-  })
+  mirror = run_on_stdin(abandoned(rated_lines([pipe.mirrored()]), [cut]).join("\n") + "\n")
+  expect without_places(mirror.stdout) == without_places(original.stdout)
 }
 
 fn is_number_after(word: Str, prefix: Str) -> Bool {
@@ -217,12 +216,13 @@ fn diagnostic_position(line: Str) -> (Int, Int)? {
 
 fn result_by_model(input: [u8]) -> CommandResult {
   expected = model.expected_output(input)
-  stdout = expected.lines.map(line => "{line}\n").join("")
-  if expected.is_rejected { rejected(stdout) } else { CommandResult { stdout } }
+  if expected.lines.is_empty() { return CommandResult {} }
+  lines = expected.lines.join("\n")
+  if expected.is_rejected { rejected(lines) } else { graded(lines) }
 }
 
 fn expect_grades_or_diagnostics(input: [u8]) {
-  outcome = run_command("-", input)
+  outcome = run_on_stdin(input)
   expect outcome == result_by_model(input)
 
   lines = outcome.stdout.lines()
@@ -236,7 +236,7 @@ fn expect_grades_or_diagnostics(input: [u8]) {
 }
 
 test "P5: any bytes give grades alone or diagnostics alone" (input: List<u8>) with scenarios {
-  with_tool(() => expect_grades_or_diagnostics(input))
+  expect_grades_or_diagnostics(input)
 }
 
 test "P5: so does a damaged log" (
@@ -251,27 +251,29 @@ test "P5: so does a damaged log" (
   var input = damaged(abandoned(lines, cuts), damages).join("\n").into_bytes()
   if has_last_lf { input.push('\n') }
   for (position, byte) in stray_bytes { input.insert(position % (input.size + 1), byte) }
-  with_tool(() => expect_grades_or_diagnostics(input))
+  expect_grades_or_diagnostics(input)
 }
 
 test "matches the model with an awkward byte at each place in a log" with scenarios {
   log = "grades 1 2 3 4\r\ncode D 2 run #c\npipe A up 9\n5.1 D S1\n0 D F1\nend"
-  with_tool(() => {
-    for position in 0..=log.size {
-      for byte in [u8('\n'), '\r', '\t', '#', '.', '0', 0, 0xff] {
-        expect_grades_or_diagnostics(concat([log.bytes[..position], [byte], log.bytes[position..]]))
-      }
+  for position in 0..=log.size {
+    for byte in [u8('\n'), '\r', '\t', '#', '.', '0', 0, 0xff] {
+      expect_grades_or_diagnostics(concat([log.bytes[..position], [byte], log.bytes[position..]]))
     }
-  })
+  }
 }
 
-test "a log gives the same result however it's split between reads" {
-  log = "{header}pipe A1 down 30\r\n1.5 CR\r\n2 DE S1\n5.01 DE F1\nend".into_bytes()
+// The test runs once for each place where the log can be split.
+fn report_from_two_reads(log: [u8]) -> Report {
   split = each(1..log.size)
   var input = FakeStdin.new(log[..split])
   input.after(1s, log[split..])
-  report = with Stdin = edit input { check_log(none) }
-  expect report is :graded([pipe]) and pipe.text() == "A1 total=11 grade=3"
+  with Stdin = edit input { check_log(none) }
+}
+
+test "a log gives the same result however it's split between reads" {
+  log = "{header}pipe A1 down 30\r\n1.5 CR\r\n2 DE S1\n5.01 DE F1\nend"
+  expect report_from_two_reads(log) is :graded([pipe]) and pipe.text() == "A1 total=11 grade=3"
 }
 
 // Gives its bytes one at a time, and then fails.
@@ -303,12 +305,6 @@ test "a read that fails partway prints no grades and no errors"
   expect Stdin.unread.is_empty() and Stdout.out == "" and Stderr.bytes == "unreadable\n"
 }
 
-fn expect_output(log: Str, expected: Str) {
-  with_tool(() => {
-    expect run_command("-", log) == CommandResult { stdout: "{expected}\n" }
-  })
-}
-
 test "R15: light deposits and a collapse are rated apart" with scenarios {
   log = """
     grades 5 10 20 40
@@ -334,7 +330,7 @@ test "R15: light deposits and a collapse are rated apart" with scenarios {
     SHORT structural total=110 mean=18.33 peak=100 at=4.50 grade=5
     SHORT service total=0 mean=0.00 peak=0 at=- grade=1
     """
-  expect_output(log, expected)
+  expect run_on_stdin(log) == graded(expected)
 }
 
 test "R15: a stretch's ends, a tie, and a mean's rounding" with scenarios {
@@ -370,7 +366,7 @@ test "R15: a stretch's ends, a tie, and a mean's rounding" with scenarios {
     TINY total=3 grade=1
     TINY structural total=3 mean=300.00 peak=3 at=0.01 grade=2
     """
-  expect_output(log, expected)
+  expect run_on_stdin(log) == graded(expected)
 }
 
 test "R16: runs that meet, overlap or lie apart" with scenarios {
@@ -414,7 +410,7 @@ test "R16: runs that meet, overlap or lie apart" with scenarios {
     GAP total=7 grade=2
     GAP structural total=7 mean=0.70 peak=5 at=2.00 grade=3
     """
-  expect_output(log, expected)
+  expect run_on_stdin(log) == graded(expected)
 }
 
 test "R16: a run that only touches a stretch" with scenarios {
@@ -447,7 +443,7 @@ test "R16: a run that only touches a stretch" with scenarios {
     CLEAR total=12 grade=3
     CLEAR structural total=12 mean=1.20 peak=2 at=0.00 grade=2
     """
-  expect_output(log, expected)
+  expect run_on_stdin(log) == graded(expected)
 }
 
 test "P7: both kinds, seen from either end" with scenarios {
@@ -486,7 +482,7 @@ test "P7: both kinds, seen from either end" with scenarios {
     U structural total=27 mean=1.13 peak=11 at=7.00 grade=3
     U service total=30 mean=1.25 peak=7 at=6.80 grade=3
     """
-  expect_output(log, expected)
+  expect run_on_stdin(log) == graded(expected)
 }
 
 test "R15: a pipe is rated only by the peaks lines before it" with scenarios {
@@ -517,7 +513,7 @@ test "R15: a pipe is rated only by the peaks lines before it" with scenarios {
     C structural total=3 mean=0.30 peak=3 at=1.00 grade=4
     C service total=5 mean=0.50 peak=5 at=1.00 grade=2
     """
-  expect_output(log, expected)
+  expect run_on_stdin(log) == graded(expected)
 }
 
 test "R17: only the abandoned pipe says so" with scenarios {
@@ -537,10 +533,7 @@ test "R17: only the abandoned pipe says so" with scenarios {
     A1 total=11 grade=3 abandoned
     A2 total=3 grade=1
     """
-  with_tool(() => {
-    write_file("survey.txt", "{log}\n")
-    expect run_command("survey.txt") == CommandResult { stdout: "{expected}\n" }
-  })
+  expect run_on_file("{log}\n") == graded(expected)
 }
 
 test "R17: an abandoned pipe's open runs are rated, and M is for the whole length" with scenarios {
@@ -562,7 +555,7 @@ test "R17: an abandoned pipe's open runs are rated, and M is for the whole lengt
     B2 structural total=18 mean=0.45 peak=8 at=27.60 grade=3 abandoned
     B2 service total=22 mean=0.55 peak=2 at=27.60 grade=3 abandoned
     """
-  expect_output("{log}\n", expected)
+  expect run_on_stdin("{log}\n") == graded(expected)
 }
 
 test "R17: abandoned at the start, at an observation and at the far manhole" with scenarios {
@@ -591,13 +584,11 @@ test "R17: abandoned at the start, at an observation and at the far manhole" wit
     FAR total=10 grade=3 abandoned
     FAR service total=0 mean=0.00 peak=0 at=- grade=1 abandoned
     """
-  with_tool(() => {
-    for ending in ["\n", " # Ø 300\t\u{1}\u{7f}\r\n# done\r"] {
-      expect run_command("-", "{log}{ending}") == CommandResult { stdout: "{expected}\n" }
-    }
+  for ending in ["\n", " # Ø 300\t\u{1}\u{7f}\r\n# done\r"] {
+    expect run_on_stdin("{log}{ending}") == graded(expected)
+  }
 
-    expect run_command("-", log) == rejected("15:9: cut-short\n")
-  })
+  expect run_on_stdin(log) == rejected("15:9: cut-short")
 }
 
 test "R17: wrong abandon lines" with scenarios {
@@ -631,9 +622,7 @@ test "R17: wrong abandon lines" with scenarios {
     16:9: order
     19:9: order
     """
-  with_tool(() => {
-    expect run_command("-", "{log}\n") == rejected("{expected}\n")
-  })
+  expect run_on_stdin("{log}\n") == rejected(expected)
 }
 
 test "R12: skipping stops after an abandon line" with scenarios {
@@ -659,7 +648,7 @@ test "R12: skipping stops after an abandon line" with scenarios {
     10:9: range
     15:1: misplaced
     """
-  with_tool(() => { expect run_command("-", log) == rejected("{expected}\n") })
+  expect run_on_stdin(log) == rejected(expected)
 }
 
 test "R17: an abandoned run doesn't carry over, and end still gives unclosed" with scenarios {
@@ -681,34 +670,26 @@ test "R17: an abandoned run doesn't carry over, and end still gives unclosed" wi
     8:6: not-open
     11:6: unclosed
     """
-  with_tool(() => { expect run_command("-", log) == rejected("{expected}\n") })
+  expect run_on_stdin(log) == rejected(expected)
 }
 
 const short_header = "grades 5 10 20 40\ncode DE 2 run\n"
 
 test "a log that's cut off in an abandon line doesn't get a better grade" with scenarios {
   opening = "{short_header}pipe A down 30\n0 DE S1\n"
-  with_tool(() => {
-    write_file("whole.txt", "{opening}abandon 25.5\n")
-    expect run_command("whole.txt") == CommandResult { stdout: "A total=52 grade=5 abandoned\n" }
+  expect run_on_file("{opening}abandon 25.5\n") == graded("A total=52 grade=5 abandoned")
 
-    write_file("cut.txt", "{opening}abandon 2")
-    expect run_command("cut.txt") == rejected("5:9: cut-short\n")
-  })
+  expect run_on_file("{opening}abandon 2") == rejected("5:9: cut-short")
 }
 
 test "R18: neither a comment nor a CR stands in for the LF" with scenarios {
   log = "{short_header}pipe A down 30\r\n10 DE\r\nabandon 2 # silt\r"
-  with_tool(() => { expect run_command("-", log) == rejected("5:9: cut-short\n") })
+  expect run_on_stdin(log) == rejected("5:9: cut-short")
 }
 
 test "R18: an LF is told from the log's end however the log is split between reads" {
-  log = "{short_header}pipe A up 9\nabandon 2\r\npipe B up 9\nabandon 2".into_bytes()
-  split = each(1..log.size)
-  var input = FakeStdin.new(log[..split])
-  input.after(1s, log[split..])
-  report = with Stdin = edit input { check_log(none) }
-  expect report is :rejected([error]) and error.text() == "6:9: cut-short"
+  log = "{short_header}pipe A up 9\nabandon 2\r\npipe B up 9\nabandon 2"
+  expect report_from_two_reads(log) is :rejected([error]) and error.text() == "6:9: cut-short"
 }
 
 // The lines that each pipe would get, or none if the log is rejected.
@@ -731,25 +712,17 @@ test "zero bytes from one comment to another don't make a pipe vanish" with scen
   opening = "{short_header}pipe A down 30\n1 DE # "
   middle = "roots\n2 DE\nend\npipe B down 30\n1 DE # "
   closing = "roots\n2 DE S1\n22 DE F1\nend\n"
-  with_tool(() => {
-    write_file("whole.txt", "{opening}{middle}{closing}")
-    expect run_command("whole.txt")
-      == CommandResult { stdout: "A total=4 grade=1\nB total=42 grade=5\n" }
+  expect run_on_file("{opening}{middle}{closing}")
+    == graded("A total=4 grade=1\nB total=42 grade=5")
 
-    write_file("zeroed.txt", "{opening}{"\u{0}".repeat(middle.size)}{closing}")
-    expect run_command("zeroed.txt") == rejected("4:8: bad-byte\n")
-  })
+  expect run_on_file("{opening}{"\u{0}".repeat(middle.size)}{closing}") == rejected("4:8: bad-byte")
 }
 
 test "a lone CR in a comment doesn't hide the lines after it" with scenarios {
-  with_tool(() => {
-    expect run_command("-", "{short_header}pipe A down 30\n1 DE # roots\r2 DE S1\r22 DE F1\nend\n")
-      == rejected("4:13: bad-byte\n")
-    expect run_command(
-      "-",
-      "# survey\rgrades 5 10 20 40\rcode DE 2 run\rpipe A down 30\r1 DE\rend\r",
-    ) == rejected("1:9: bad-byte\n")
-  })
+  expect run_on_stdin("{short_header}pipe A down 30\n1 DE # roots\r2 DE S1\r22 DE F1\nend\n")
+    == rejected("4:13: bad-byte")
+  expect run_on_stdin("# survey\rgrades 5 10 20 40\rcode DE 2 run\rpipe A down 30\r1 DE\rend\r")
+    == rejected("1:9: bad-byte")
 }
 
 test "R19: bad bytes in each kind of line" with scenarios {
@@ -789,7 +762,7 @@ test "R19: bad bytes in each kind of line" with scenarios {
     19:3: malformed
     22:3: bad-byte
     """
-  with_tool(() => { expect run_command("-", log) == rejected("{expected}\n") })
+  expect run_on_stdin(log) == rejected(expected)
 }
 
 test "P12: a log with a zero byte or a lone CR at any place is never graded" (sample: SampleLog) {
