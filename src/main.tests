@@ -3,13 +3,11 @@ import system { FakeEnv, FakeStdin, FakeStdout }
 import unix { FakeStderr }
 import server/scenarios { CommandResult, read_file, run_command, write_file }
 import ./model
-import ./sample_logs {
-  Damage, SampleLog, SamplePipe, abandoned, damaged, rated_lines, turned_around, valid_lines,
-}
+import ./sample_logs { Damage, SampleLog, SamplePipe, abandoned, damaged, rated_lines, valid_lines }
 
 fn with_tool(scene: fn()) { scenarios.run(main, autostart: false, scene) }
 
-fn run_on_stdin(log: [u8]) -> CommandResult {
+pub fn run_on_stdin(log: [u8]) -> CommandResult {
   var outcome = CommandResult {}
   with_tool(() => { outcome = run_command("-", log) })
   outcome
@@ -28,7 +26,7 @@ fn run_on_file(log: Str, name: Str = "log.txt") -> CommandResult {
 }
 
 // What the command gives when it prints these grades or errors. The last LF is added here.
-fn graded(lines: Str) -> CommandResult { CommandResult { stdout: "{lines}\n" } }
+pub fn graded(lines: Str) -> CommandResult { CommandResult { stdout: "{lines}\n" } }
 
 fn rejected(lines: Str) -> CommandResult {
   CommandResult { exit_code: 1, stdout: "{lines}\n", stderr: "rejected\n" }
@@ -161,36 +159,6 @@ test "a line loses one CR, and keeps a byte-order mark" with scenarios {
   expect run_on_stdin("\u{feff}grades 1 2 3 4\n") == rejected("1:1: unknown-word")
 }
 
-test "P4: a mirrored pipe has the same total and grade" (pipes: List<SamplePipe>) with scenarios {
-  original = run_on_stdin(valid_lines(pipes).join("\n"))
-  expect original.exit_code == 0 and original.stdout.count("\n") == pipes.size
-  expect run_on_stdin(valid_lines(pipes.map(pipe => pipe.mirrored())).join("\n")) == original
-}
-
-fn without_places(output: Str) -> Text {
-  output.split(' ').filter(word => not word.starts_with("at=")).join(" ")
-}
-
-test "P7: the camera's direction changes nothing, and mirroring only D" (samples: List<SamplePipe>)
-    with scenarios {
-  pipes = samples.map(pipe => pipe.crowded())
-  original = run_on_stdin(rated_lines(pipes).join("\n"))
-  expect original.exit_code == 0 and original.stdout.count("\n") == 3 * pipes.size
-  expect run_on_stdin(turned_around(rated_lines(pipes)).join("\n")) == original
-
-  mirror = run_on_stdin(rated_lines(pipes.map(pipe => pipe.mirrored())).join("\n"))
-  expect without_places(mirror.stdout) == without_places(original.stdout)
-}
-
-test "P4 and P7: mirroring an abandoned pipe changes only D" (pipe: SamplePipe, cut: u8)
-    with scenarios {
-  original = run_on_stdin(abandoned(rated_lines([pipe]), [cut]).join("\n") + "\n")
-  expect original.stdout.count(" abandoned\n") == 3 or original.stdout.ends_with(":9: zero-run\n")
-
-  mirror = run_on_stdin(abandoned(rated_lines([pipe.mirrored()]), [cut]).join("\n") + "\n")
-  expect without_places(mirror.stdout) == without_places(original.stdout)
-}
-
 fn is_number_after(word: Str, prefix: Str) -> Bool {
   word.strip_prefix(prefix)?.parse_digits(10) is not none
 }
@@ -303,217 +271,6 @@ test "a read that fails partway prints no grades and no errors"
   Stdin.unread = concat([header, "pipe A up 1\nend\n", each("", "x\n", "pipe B")])
   expect main() == 2
   expect Stdin.unread.is_empty() and Stdout.out == "" and Stderr.bytes == "unreadable\n"
-}
-
-test "R15: light deposits and a collapse are rated apart" with scenarios {
-  log = """
-    grades 5 10 20 40
-    peaks service 1 2 5 10
-    peaks structural 10 40 80 100
-    code CR 10
-    code XP 100
-    service DE 1 run
-    pipe LONG down 90
-    0 DE S1
-    90 DE F1
-    end
-    pipe SHORT down 6
-    1.2 CR
-    4.5 XP
-    end
-    """
-  expected = """
-    LONG total=90 grade=5
-    LONG structural total=0 mean=0.00 peak=0 at=- grade=1
-    LONG service total=90 mean=1.00 peak=1 at=0.00 grade=2
-    SHORT total=110 grade=5
-    SHORT structural total=110 mean=18.33 peak=100 at=4.50 grade=5
-    SHORT service total=0 mean=0.00 peak=0 at=- grade=1
-    """
-  expect run_on_stdin(log) == graded(expected)
-}
-
-test "R15: a stretch's ends, a tie, and a mean's rounding" with scenarios {
-  log = """
-    grades 5 10 20 40
-    peaks structural 3 6 9 12
-    code CR 3
-    pipe IN down 30
-    1.5 CR
-    2.49 CR
-    end
-    pipe OUT down 16
-    1.5 CR
-    2.5 CR
-    end
-    pipe TIE up 32
-    20.5 CR
-    20 CR
-    0.9 CR
-    0000.5 CR
-    end
-    pipe TINY up 0.01
-    0.01 CR
-    end
-    """
-  expected = """
-    IN total=6 grade=2
-    IN structural total=6 mean=0.20 peak=6 at=1.50 grade=3
-    OUT total=6 grade=2
-    OUT structural total=6 mean=0.38 peak=3 at=1.50 grade=2
-    TIE total=12 grade=3
-    TIE structural total=12 mean=0.38 peak=6 at=0.50 grade=3
-    TINY total=3 grade=1
-    TINY structural total=3 mean=300.00 peak=3 at=0.01 grade=2
-    """
-  expect run_on_stdin(log) == graded(expected)
-}
-
-test "R16: runs that meet, overlap or lie apart" with scenarios {
-  log = """
-    grades 5 10 20 40
-    peaks structural 3 4 7 9
-    code CL 2 run
-    code FL 5 run
-    pipe MEET down 10
-    0 CL S1
-    5 FL S2
-    5 CL F1
-    10 FL F2
-    end
-    pipe LAP down 10
-    0 CL S1
-    4.99 FL S2
-    5 CL F1
-    10 FL F2
-    end
-    pipe TWIN up 10
-    8 CL S1
-    6 CL S2
-    3 CL F1
-    1 CL F2
-    end
-    pipe GAP down 10
-    2 CL S1
-    2.2 CL F1
-    2.5 FL S1
-    2.6 FL F1
-    end
-    """
-  expected = """
-    MEET total=35 grade=4
-    MEET structural total=35 mean=3.50 peak=5 at=5.00 grade=3
-    LAP total=40 grade=5
-    LAP structural total=40 mean=4.00 peak=7 at=4.99 grade=4
-    TWIN total=20 grade=4
-    TWIN structural total=20 mean=2.00 peak=4 at=3.00 grade=3
-    GAP total=7 grade=2
-    GAP structural total=7 mean=0.70 peak=5 at=2.00 grade=3
-    """
-  expect run_on_stdin(log) == graded(expected)
-}
-
-test "R16: a run that only touches a stretch" with scenarios {
-  log = """
-    grades 5 10 20 40
-    peaks structural 2 3 5 6
-    code CR 3
-    code CL 2 run
-    pipe AFTER down 10
-    0 CL S1
-    5 CL F1
-    5.99 CR
-    end
-    pipe BEFORE up 10
-    10 CL S1
-    5 CL F1
-    4.01 CR
-    end
-    pipe CLEAR down 10
-    0 CL S1
-    5 CL F1
-    6 CL
-    end
-    """
-  expected = """
-    AFTER total=13 grade=3
-    AFTER structural total=13 mean=1.30 peak=5 at=5.00 grade=4
-    BEFORE total=13 grade=3
-    BEFORE structural total=13 mean=1.30 peak=5 at=4.01 grade=4
-    CLEAR total=12 grade=3
-    CLEAR structural total=12 mean=1.20 peak=2 at=0.00 grade=2
-    """
-  expect run_on_stdin(log) == graded(expected)
-}
-
-test "P7: both kinds, seen from either end" with scenarios {
-  log = """
-    grades 5 10 20 40
-    peaks structural 5 10 20 40
-    peaks service 2 4 8 16
-    code CR 3
-    code FL 8 run
-    service DE 2 run
-    service RT 5
-    pipe D down 24
-    2 DE S1
-    6.8 RT
-    7 FL S2
-    7.4 CR
-    9.5 FL F2
-    12 DE F1
-    20 RT
-    end
-    pipe U up 24
-    20 RT
-    12 DE S7
-    9.5 FL S1
-    7.4 CR
-    7 FL F1
-    6.8 RT
-    2 DE F7
-    end
-    """
-  expected = """
-    D total=57 grade=5
-    D structural total=27 mean=1.13 peak=11 at=7.00 grade=3
-    D service total=30 mean=1.25 peak=7 at=6.80 grade=3
-    U total=57 grade=5
-    U structural total=27 mean=1.13 peak=11 at=7.00 grade=3
-    U service total=30 mean=1.25 peak=7 at=6.80 grade=3
-    """
-  expect run_on_stdin(log) == graded(expected)
-}
-
-test "R15: a pipe is rated only by the peaks lines before it" with scenarios {
-  log = """
-    grades 5 10 20 40
-    service RT 5
-    code CR 3
-    pipe A down 10
-    1 RT
-    1 CR
-    end
-    peaks service 5 6 7 8
-    pipe B down 10
-    1 RT
-    1 CR
-    end
-    peaks structural 1 2 3 4
-    pipe C down 10
-    1 RT
-    1 CR
-    end
-    """
-  expected = """
-    A total=8 grade=2
-    B total=8 grade=2
-    B service total=5 mean=0.50 peak=5 at=1.00 grade=2
-    C total=8 grade=2
-    C structural total=3 mean=0.30 peak=3 at=1.00 grade=4
-    C service total=5 mean=0.50 peak=5 at=1.00 grade=2
-    """
-  expect run_on_stdin(log) == graded(expected)
 }
 
 test "R17: only the abandoned pipe says so" with scenarios {
