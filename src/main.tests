@@ -3,7 +3,7 @@ import system { FakeEnv, FakeStdin, FakeStdout }
 import unix { FakeStderr }
 import server/scenarios { CommandResult, read_file, run_command, write_file }
 import ./model
-import ./sample_logs { Damage, SampleLog, SamplePipe, abandoned, damaged, rated_lines, valid_lines }
+import ./sample_logs { Damage, SamplePipe, abandoned, damaged, rated_lines, valid_lines }
 
 fn with_tool(scene: fn()) { scenarios.run(main, autostart: false, scene) }
 
@@ -14,7 +14,7 @@ pub fn run_on_stdin(log: [u8]) -> CommandResult {
 }
 
 // This also expects that the file is left as it was.
-fn run_on_file(log: Str, name: Str = "log.txt") -> CommandResult {
+pub fn run_on_file(log: Str, name: Str = "log.txt") -> CommandResult {
   var outcome = CommandResult {}
   with_tool(() => {
     write_file(name, log)
@@ -28,7 +28,7 @@ fn run_on_file(log: Str, name: Str = "log.txt") -> CommandResult {
 // What the command gives when it prints these grades or errors. The last LF is added here.
 pub fn graded(lines: Str) -> CommandResult { CommandResult { stdout: "{lines}\n" } }
 
-fn rejected(lines: Str) -> CommandResult {
+pub fn rejected(lines: Str) -> CommandResult {
   CommandResult { exit_code: 1, stdout: "{lines}\n", stderr: "rejected\n" }
 }
 
@@ -273,261 +273,13 @@ test "a read that fails partway prints no grades and no errors"
   expect Stdin.unread.is_empty() and Stdout.out == "" and Stderr.bytes == "unreadable\n"
 }
 
-test "R17: only the abandoned pipe says so" with scenarios {
-  log = """
-    grades 5 10 20 40
-    code CR 3
-    code DE 2 run
-    pipe A1 down 30
-    1.5 CR
-    2 DE S1
-    abandon 5.01
-    pipe A2 down 30
-    1.5 CR
-    end
-    """
-  expected = """
-    A1 total=11 grade=3 abandoned
-    A2 total=3 grade=1
-    """
-  expect run_on_file("{log}\n") == graded(expected)
-}
-
-test "R17: an abandoned pipe's open runs are rated, and M is for the whole length" with scenarios {
-  log = """
-    grades 5 10 20 40
-    peaks structural 3 6 9 12
-    peaks service 1 2 5 10
-    code CR 3
-    code FL 5 run
-    service DE 2 run
-    pipe B2 up 40
-    38 DE S1
-    30.5 FL S2
-    28 CR
-    abandon 27.6 # silt
-    """
-  expected = """
-    B2 total=40 grade=5 abandoned
-    B2 structural total=18 mean=0.45 peak=8 at=27.60 grade=3 abandoned
-    B2 service total=22 mean=0.55 peak=2 at=27.60 grade=3 abandoned
-    """
-  expect run_on_stdin("{log}\n") == graded(expected)
-}
-
-test "R17: abandoned at the start, at an observation and at the far manhole" with scenarios {
-  log = """
-    grades 5 10 20 40
-    code CR 3
-    code DE 2 run
-    peaks service 1 2 5 10
-    pipe NONE down 30
-    abandon 0
-    pipe STOP down 30
-    2 DE S1
-    4 DE F1
-    12.4 CR
-    abandon 12.40
-    pipe FAR down 30
-    27 DE S1
-    28.5 DE S2
-    abandon 30
-    """
-  expected = """
-    NONE total=0 grade=1 abandoned
-    NONE service total=0 mean=0.00 peak=0 at=- grade=1 abandoned
-    STOP total=7 grade=2 abandoned
-    STOP service total=0 mean=0.00 peak=0 at=- grade=1 abandoned
-    FAR total=10 grade=3 abandoned
-    FAR service total=0 mean=0.00 peak=0 at=- grade=1 abandoned
-    """
-  for ending in ["\n", " # Ø 300\t\u{1}\u{7f}\r\n# done\r"] {
-    expect run_on_stdin("{log}{ending}") == graded(expected)
-  }
-
-  expect run_on_stdin(log) == rejected("15:9: cut-short")
-}
-
-test "R17: wrong abandon lines" with scenarios {
-  log = """
-    grades 5 10 20 40
-    code CR 3
-    code DE 2 run
-    abandon 5
-    pipe A down 30
-    abandon
-    pipe B down 30
-    abandon 5 CR
-    pipe C down 30
-    abandon 5.001
-    pipe D up 30
-    10 CR
-    abandon 30.01
-    pipe E down 30
-    10 CR
-    abandon 9.99
-    pipe F up 30
-    10 CR
-    abandon 10.01
-    """
-  expected = """
-    4:1: misplaced
-    6:8: missing
-    8:11: surplus
-    10:9: malformed
-    13:9: range
-    16:9: order
-    19:9: order
-    """
-  expect run_on_stdin("{log}\n") == rejected(expected)
-}
-
-test "R12: skipping stops after an abandon line" with scenarios {
-  log = """
-    grades 5 10 20 40
-    code CR 3
-    code DE 2 run
-    pipe A down 30
-    1 XX
-    abandon 99
-    code JD 4
-    pipe B down 30
-    1 JD
-    abandon 31
-    code RT 4
-    pipe C down 30
-    1 RT
-    abandon 2
-    end
-    """
-  expected = """
-    5:3: undeclared
-    10:9: range
-    15:1: misplaced
-    """
-  expect run_on_stdin(log) == rejected(expected)
-}
-
-test "R17: an abandoned run doesn't carry over, and end still gives unclosed" with scenarios {
-  log = """
-    grades 5 10 20 40
-    code CR 3
-    code DE 2 run
-    pipe A down 30
-    1 DE S1
-    abandon 4
-    pipe B down 30
-    5 DE F1
-    end
-    pipe C down 30
-    1 DE S1
-    end
-    """
-  expected = """
-    8:6: not-open
-    11:6: unclosed
-    """
-  expect run_on_stdin(log) == rejected(expected)
-}
-
-const short_header = "grades 5 10 20 40\ncode DE 2 run\n"
-
-test "a log that's cut off in an abandon line doesn't get a better grade" with scenarios {
-  opening = "{short_header}pipe A down 30\n0 DE S1\n"
-  expect run_on_file("{opening}abandon 25.5\n") == graded("A total=52 grade=5 abandoned")
-
-  expect run_on_file("{opening}abandon 2") == rejected("5:9: cut-short")
-}
-
-test "R18: neither a comment nor a CR stands in for the LF" with scenarios {
-  log = "{short_header}pipe A down 30\r\n10 DE\r\nabandon 2 # silt\r"
-  expect run_on_stdin(log) == rejected("5:9: cut-short")
-}
-
 test "R18: an LF is told from the log's end however the log is split between reads" {
-  log = "{short_header}pipe A up 9\nabandon 2\r\npipe B up 9\nabandon 2"
+  log = "grades 5 10 20 40\ncode DE 2 run\npipe A up 9\nabandon 2\r\npipe B up 9\nabandon 2"
   expect report_from_two_reads(log) is :rejected([error]) and error.text() == "6:9: cut-short"
 }
 
 // The lines that each pipe would get, or none if the log is rejected.
-fn lines_of_each_pipe(log: [u8]) -> List<Text>? {
+pub fn lines_of_each_pipe(log: [u8]) -> List<Text>? {
   report = with Stdin = FakeStdin.new(log) { check_log(none) }
   if report is :graded(pipes) { pipes.map(pipe => pipe_lines(pipe)) } else { none }
-}
-
-test "P11: a log that's cut at any byte is rejected, or its pipes get the same lines" (
-  sample: SampleLog,
-) {
-  log = sample.bytes()
-  whole = lines_of_each_pipe(log) else panic("a valid log was rejected")
-  for size in 0..log.size {
-    if lines_of_each_pipe(log[..size]) is some(kept) { expect kept == whole.first_items(kept.size) }
-  }
-}
-
-test "zero bytes from one comment to another don't make a pipe vanish" with scenarios {
-  opening = "{short_header}pipe A down 30\n1 DE # "
-  middle = "roots\n2 DE\nend\npipe B down 30\n1 DE # "
-  closing = "roots\n2 DE S1\n22 DE F1\nend\n"
-  expect run_on_file("{opening}{middle}{closing}")
-    == graded("A total=4 grade=1\nB total=42 grade=5")
-
-  expect run_on_file("{opening}{"\u{0}".repeat(middle.size)}{closing}") == rejected("4:8: bad-byte")
-}
-
-test "a lone CR in a comment doesn't hide the lines after it" with scenarios {
-  expect run_on_stdin("{short_header}pipe A down 30\n1 DE # roots\r2 DE S1\r22 DE F1\nend\n")
-    == rejected("4:13: bad-byte")
-  expect run_on_stdin("# survey\rgrades 5 10 20 40\rcode DE 2 run\rpipe A down 30\r1 DE\rend\r")
-    == rejected("1:9: bad-byte")
-}
-
-test "R19: bad bytes in each kind of line" with scenarios {
-  log = """
-    grades 5 10 20 40
-    code DE 2 run
-    code CR 3 # \u{0}\u{0}
-    what # a\r\r
-    pipe A down 30
-    1 DE S1
-    end #\u{0}
-    code JD 4
-    pipe B down 30
-    1 JD
-    pipe C down 30 #\rx
-    1 XX
-    end
-    pipe C down 30
-    1 CR
-    2 DE # \u{0}
-    end
-    pipe D down 30
-    1 D\u{0}E
-    end
-    pipe E down 30
-     #\u{0}
-    1 XX
-    abandon 2
-    """
-  expected = """
-    3:13: bad-byte
-    4:9: bad-byte
-    7:6: bad-byte
-    9:1: unended
-    11:17: bad-byte
-    15:3: undeclared
-    19:3: malformed
-    22:3: bad-byte
-    """
-  expect run_on_stdin(log) == rejected(expected)
-}
-
-test "P12: a log with a zero byte or a lone CR at any place is never graded" (sample: SampleLog) {
-  log = sample.bytes()
-  for at in 0..=log.size {
-    expect lines_of_each_pipe(concat([log[..at], "\u{0}", log[at..]])) is none
-    if at < log.size and log[at] != '\n' {
-      expect lines_of_each_pipe(concat([log[..at], "\r", log[at..]])) is none
-    }
-  }
 }
