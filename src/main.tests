@@ -46,6 +46,18 @@ test "there has to be exactly one argument" with scenarios {
   })
 }
 
+test "the same file can't be named twice" with scenarios {
+  with_tool(() => {
+    write_file("a.txt", "grades 5 10 20 40\ncode DE 2 run\n")
+    expect run_command("a.txt a.txt") == CommandResult { exit_code: 2, stderr: "usage\n" }
+  })
+}
+
+test "a file may be named like an option, and a pipe like a statement" with scenarios {
+  log = "grades 5 10 20 40\r\ncode CR 003\r\npipe end down 0030\r\n1.5 CR#joint\r\nend\r"
+  expect run_on_file(log, name: "--help") == graded("end total=3 grade=1")
+}
+
 test "a missing file or a folder is unreadable" with scenarios {
   with_tool(() => {
     expect run_command(each("none.txt", "--help", "."))
@@ -67,6 +79,8 @@ test "a line loses one CR, and keeps a byte-order mark" with scenarios {
   expect run_on_stdin("grades 1 2 3 4\r\npipe A up 1\r\nend\r") == graded("A total=0 grade=1")
   expect run_on_stdin("grades 1 2 3 4\r\r\n") == rejected("1:14: malformed")
   expect run_on_stdin("\u{feff}grades 1 2 3 4\n") == rejected("1:1: unknown-word")
+  expect run_on_stdin("\u{feff}grades 5 10 20 40\npipe A down 30\nend\n")
+    == rejected("1:1: unknown-word\n2:1: no-grades")
 }
 
 // The test runs once for each place where the log can be split.

@@ -158,3 +158,43 @@ test "R12: skipping stops after an abandon line" with scenarios {
     """
   expect run_on_stdin(log) == rejected(expected)
 }
+
+test "a forgotten finish is made by abandon, and a last peaks line rates nothing" with scenarios {
+  log = """
+    grades 5 10 20 40
+    peaks structural 3 6 9 12
+    code FL 5 run
+    service DE 2 run
+    pipe A up 20
+    18 FL S99
+    16 DE S1
+    15 DE F1
+    15 FL S1
+    abandon 12.99
+    peaks service 1 2 5 10
+    """
+  expected = """
+    A total=47 grade=5 abandoned
+    A structural total=45 mean=2.25 peak=10 at=12.99 grade=4 abandoned
+    """
+  expect run_on_stdin("{log}\n") == graded(expected)
+}
+
+test "R17: zero-run and order are at the distance, as they are for a finish" with scenarios {
+  log = """
+    grades 5 10 20 40
+    code DE 2 run
+    pipe A down 30
+    1 DE S1
+    5 DE S99
+    abandon 5.00
+    pipe B up 30
+    5 DE S1
+    5.0 DE F1
+    end
+    pipe C up 30
+    5 DE S1
+    abandon 5.01
+    """
+  expect run_on_stdin("{log}\n") == rejected("6:9: zero-run\n9:1: zero-run\n13:9: order")
+}

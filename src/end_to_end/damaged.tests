@@ -93,3 +93,9 @@ test "P12: a log with a zero byte or a lone CR at any place is never graded" (sa
     }
   }
 }
+
+test "R19: a bad byte is an abandon line's only error, and the block is closed" with scenarios {
+  first = "pipe A down 30\n1 DE S1\nabandon 0 #\rx\n"
+  second = "code CR 3\npipe B down 30\n1 CR\nabandon 31 #\u{0}"
+  expect run_on_stdin("{header}{first}{second}") == rejected("5:12: bad-byte\n9:13: bad-byte")
+}

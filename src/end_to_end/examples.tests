@@ -96,3 +96,47 @@ test "R2 and R10: service and peaks lines in a block, and service runs" with sce
     """
   expect run_on_stdin(log) == rejected(expected)
 }
+
+test "R8: a valid pipe line uses up its ID, even if its block is wrong or unended" with scenarios {
+  log = """
+    grades 5 10 20 40
+    pipe A down 30
+    1 XX
+    end
+    pipe A down 30
+    end
+    pipe B down 0
+    end
+    pipe B down 30
+    pipe B up 30
+    end
+     pipe C up 1
+    """
+  expected = """
+    3:3: undeclared
+    5:6: repeat
+    7:13: range
+    9:1: unended
+    10:6: repeat
+    12:2: unended
+    """
+  expect run_on_stdin("{log}\n") == rejected(expected)
+}
+
+test "R2 and R11: end closes a block that has an unclosed run" with scenarios {
+  log = """
+    grades 5 10 20 40
+    code DE 2 run
+    pipe A down 30
+    1 DE S1
+    \t2\tDE\tS9
+    3 DE F1
+    4 DE S1
+    end
+    1 DE
+    pipe B down 30
+    grades x
+    end
+    """
+  expect run_on_stdin("{log}\n") == rejected("5:7: unclosed\n9:1: misplaced\n11:1: misplaced")
+}
