@@ -2,6 +2,16 @@
 # Runs the built program, $PROGRAM, on logs that are large in each way that the spec leaves open.
 set -eu
 
+# Writes 100 MB of one byte.
+repeated() { head -c 100000000 /dev/zero | tr '\0' "$1"; }
+
+# Expects the log on standard input to be rejected, and leaves its errors in the file out.
+expect_rejected() {
+  code=0
+  "$PROGRAM" - > out 2> err || code=$?
+  [ "$code" = 1 ]
+}
+
 header='grades 5 10 20 999999\ncode DE 100 run\n'
 
 # One block of ten million lines: 99 runs at a time, one after another, each of 1 cm.
@@ -35,22 +45,25 @@ BEGIN {
 seq 1000000 | sed 's/.*/P& total=7 grade=2/' | cmp - out
 
 # A million errors.
-code=0
-yes x | head -n 1000000 | "$PROGRAM" - > out 2> err || code=$?
-[ "$code" = 1 ]
+yes x | head -n 1000000 | expect_rejected
 seq 1000000 | sed 's/$/:1: unknown-word/' | cmp - out
 
 # Lines of 100 MB: a comment, blanks, one token, and many tokens.
-repeated() { head -c 100000000 /dev/zero | tr '\0' "$1"; }
-code=0
 {
   printf '#'; repeated x; echo
   repeated ' '; echo end
   printf 'code '; repeated A; echo
   printf 'code '; yes A | head -c 100000000 | tr '\n' ' '
-} | "$PROGRAM" - > out 2> err || code=$?
-[ "$code" = 1 ]
+} | expect_rejected
 printf '2:100000001: misplaced\n3:100000006: missing\n4:12: surplus\n' | cmp - out
+
+# Damage in lines of 100 MB: zero bytes, a lone CR, and an abandon line with no LF.
+{
+  printf '#'; repeated '\0'; echo
+  printf '#'; repeated x; printf '\r\r\n'
+  printf 'grades 5 10 20 40\npipe A down 30\nabandon 2 #'; repeated x
+} | expect_rejected
+printf '1:2: bad-byte\n2:100000002: bad-byte\n5:9: cut-short\n' | cmp - out
 
 rated="${header}service RT 1 run\npeaks structural 1 2 3 4\npeaks service 1 2 3 999999\n"
 
