@@ -6,7 +6,7 @@ import ./rating { Rater, Rating }
 import ./scoring { CodeKind, Distance, Grade, Thresholds, Total, grade, run_score }
 import ./statements { CodeLine, Field, ObservationLine, PeaksLine, PipeLine }
 import ./survey {
-  Fault, Kind, Observation, RunNumber, Survey, is_nothing_open, may_follow, open_start,
+  Fault, Role, Observation, RunNumber, Survey, is_nothing_open, may_follow, open_start,
 }
 import ./written_pipe { ClosedPipe, WrittenPipe }
 import ./written_rating { are_ratings_of, rated_kinds, thresholds_for }
@@ -144,9 +144,9 @@ pub fn Block.observe(edit self, line: ObservationLine, declarations: Declaration
 
   observation = observation_in(line)
   started_at = @survey.observe(observation) catch fault { fail locate(fault, line) }
-  if observation.kind is :start(number) { @latest_starts[number] = mark_position(line) }
+  if observation.role is :start(number) { @latest_starts[number] = mark_position(line) }
 
-  amount = match observation.kind {
+  amount = match observation.role {
     :point => code.score
     :start(_) => 0
     :finish(_) => run_score(code.score, started_at else never, distance)
@@ -210,7 +210,7 @@ pub fn Block.abandon(
     invariant may_follow(before.direction, before.length, @survey.accepted, Observation {
       distance: distance.value,
       code: "",
-      kind: :point,
+      role: :point,
     })
 
     invariant every other: RunNumber {
@@ -229,7 +229,7 @@ pub fn Block.abandon(
     }
 
     code = @survey.open_code(number) else continue
-    mark = Field<Kind> { value: :finish(number), at }
+    mark = Field<Role> { value: :finish(number), at }
     @observe(ObservationLine { distance, name: Field { value: code, at }, mark }, declarations)
   }
 
@@ -245,8 +245,8 @@ fn Block.earliest_open_start(self) -> Position {
 }
 
 fn observation_in(line: ObservationLine) -> Observation {
-  kind = line.mark?.value else :point
-  Observation { distance: line.distance.value, code: line.name.value, kind }
+  role = line.mark?.value else :point
+  Observation { distance: line.distance.value, code: line.name.value, role }
 }
 
 fn locate(fault: Fault, line: ObservationLine) -> Diagnostic {

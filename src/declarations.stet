@@ -68,10 +68,10 @@ pub type Declarations {
     none => @thresholds is none
   }
   claim every kind: CodeKind {
-    are_as_declared(@peak_thresholds.get(kind), peaks_line_for(@peaks_lines, kind))
+    are_peak_thresholds_as_declared(@peak_thresholds.get(kind), peaks_line_for(@peaks_lines, kind))
   }
   claim every name: Text {
-    is_as_declared(@codes.get(name), line_declaring(@code_lines, name))
+    is_code_as_declared(@codes.get(name), line_declaring(@code_lines, name))
   }
   claim are_scores_in_range(@code_lines)
   claim every id: Text {
@@ -90,7 +90,7 @@ pub type Declarations {
       and every name, code in old @codes { @codes.get(name) == code }
   }
 
-pub spec fn is_as_declared(code: Code?, line: CodeLine?) -> Bool {
+pub spec fn is_code_as_declared(code: Code?, line: CodeLine?) -> Bool {
   declared = line else return code is none
   code is some(stored)
     and stored.kind == declared.kind
@@ -98,7 +98,7 @@ pub spec fn is_as_declared(code: Code?, line: CodeLine?) -> Bool {
     and stored.can_run == declared.can_run
 }
 
-pub spec fn are_as_declared(thresholds: Thresholds?, line: PeaksLine?) -> Bool {
+pub spec fn are_peak_thresholds_as_declared(thresholds: Thresholds?, line: PeaksLine?) -> Bool {
   declared = line else return thresholds is none
   thresholds is some(stored) and stored == thresholds_in(declared.thresholds)
 }
@@ -184,14 +184,14 @@ pub fn Declarations.add_pipe(edit self, line: PipeLine) -> Thresholds {
 }
 
 pub fn Declarations.code(self, name: Str) -> Code? {
-  claim is_as_declared(result, line_declaring(@code_lines, name))
+  claim is_code_as_declared(result, line_declaring(@code_lines, name))
 
   try @codes.get(name)
 }
 
 // The thresholds of this kind's `peaks` line, if it has had one.
 pub fn Declarations.peaks(self, kind: CodeKind) -> Thresholds? {
-  claim are_as_declared(result, peaks_line_for(@peaks_lines, kind))
+  claim are_peak_thresholds_as_declared(result, peaks_line_for(@peaks_lines, kind))
 
   try @peak_thresholds.get(kind)
 }

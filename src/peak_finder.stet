@@ -6,7 +6,7 @@ import ./scoring { Distance, Score, Total }
 import ./sightings {
   Sighting, is_before, is_before_piece, is_sighted, points_sighted, score_sighted, weight_sighted,
 }
-import ./survey { Direction, Kind }
+import ./survey { Direction, Role }
 
 // A stretch takes in this many centimetres past its beginning.
 const reach = 99
@@ -60,8 +60,8 @@ pub spec fn is_within(
   }
 }
 
-pub spec fn sighting(distance: Int, kind: Kind, score: Int) -> Sighting {
-  match kind {
+pub spec fn sighting(distance: Int, role: Role, score: Int) -> Sighting {
+  match role {
     :point => Sighting { distance, points: score, change: 0 }
     :start(_) => Sighting { distance, points: 0, change: score }
     :finish(_) => Sighting { distance, points: 0, change: -score }
@@ -81,8 +81,8 @@ pub fn PeakFinder.new(direction: Direction) -> PeakFinder {
   }
 }
 
-pub fn PeakFinder.add(edit self, distance: Distance, kind: Kind, score: Score) {
-  spec next = sighting(distance, kind, score)
+pub fn PeakFinder.add(edit self, distance: Distance, role: Role, score: Score) {
+  spec next = sighting(distance, role, score)
   proved require every item in @seen { not is_before(@direction, distance, item.distance) }
   proved require 0 <= @seen.sum(item => item.change) + next.change <= 9900
   claim @seen == old @seen + [next] and @direction == old @direction
@@ -109,7 +109,7 @@ pub fn PeakFinder.add(edit self, distance: Distance, kind: Kind, score: Score) {
     proof stops_after_staying(@direction, @seen, before, next)
   }
 
-  match kind {
+  match role {
     :point => @points += score
     :start(_) => @weight += score
     :finish(_) => @weight -= score

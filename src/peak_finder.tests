@@ -1,23 +1,23 @@
-data Seen { distance: Distance, kind: Kind, score: Score }
+data Seen { distance: Distance, role: Role, score: Score }
 
 // Returns the score and the place of the peak, having checked that both directions agree on it.
 fn peak_of(points: [(Distance, Score)], runs: [(Distance, Distance, Score)] = []) -> Text {
   var found = List<Text>()
   for is_down in [true, false] {
-    var seen = points.map(((distance, score)) => Seen { distance, kind: :point, score })
+    var seen = points.map(((distance, score)) => Seen { distance, role: :point, score })
 
     // The sort is stable, so at one distance each start comes before any finish.
     for (from, to, score) in runs {
-      seen.push(Seen { distance: if is_down { from } else { to }, kind: :start(1), score })
+      seen.push(Seen { distance: if is_down { from } else { to }, role: :start(1), score })
     }
 
     for (from, to, score) in runs {
-      seen.push(Seen { distance: if is_down { to } else { from }, kind: :finish(1), score })
+      seen.push(Seen { distance: if is_down { to } else { from }, role: :finish(1), score })
     }
 
     seen.sort_by(item => if is_down { Int(item.distance) } else { -item.distance })
     var finder = PeakFinder.new(if is_down { :down } else { :up })
-    for item in seen { finder.add(item.distance, item.kind, item.score) }
+    for item in seen { finder.add(item.distance, item.role, item.score) }
     found.push(finder.peak().map(peak => "{peak.score} at {peak.at}") else "none")
   }
 

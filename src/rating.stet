@@ -1,7 +1,7 @@
 // Rates a pipe by its observations of one kind (R15).
 part proofs/rating
 
-import ./declarations { Code, are_scores_in_range, is_as_declared, line_declaring }
+import ./declarations { Code, are_scores_in_range, is_code_as_declared, line_declaring }
 import ./peak_finder { Peak, PeakFinder, is_peak, is_within, sighting }
 import ./scoring { CodeKind, Distance, Grade, Thresholds, Total, grade, mean }
 import ./sightings {
@@ -74,7 +74,7 @@ pub fn Rater.new(
 // Takes the block's next observation, of either kind, and what that adds to a total by R13.
 pub fn Rater.observe(edit self, observation: Observation, code: Code, amount: Int) {
   proved require may_follow(@pipe.direction, @pipe.length, @pipe.observations, observation)
-  proved require is_as_declared(code, line_declaring(@pipe.code_lines, observation.code))
+  proved require is_code_as_declared(code, line_declaring(@pipe.code_lines, observation.code))
   proved require amount == written_pipe.amount(@pipe.code_lines, @pipe.observations, observation)
   claim @kind == old @kind and @thresholds == old @thresholds
   claim @pipe == (old @pipe).with_observation(observation)
@@ -83,7 +83,7 @@ pub fn Rater.observe(edit self, observation: Observation, code: Code, amount: In
   if code.kind == @kind {
     @total += amount
     @count += 1
-    @finder.add(observation.distance, observation.kind, code.score)
+    @finder.add(observation.distance, observation.role, code.score)
   }
 
   @pipe = proof_only(@pipe.with_observation(observation))

@@ -1,6 +1,6 @@
 // Reads each shape of token. Every function returns none for a token of the wrong shape.
 import ./scoring { CodeKind, Distance, centimetres_per_metre }
-import ./survey { Direction, Kind, RunNumber }
+import ./survey { Direction, Role, RunNumber }
 
 const capitals = ascii_set_where(c => c is 'A'..='Z')
 const id_characters = ascii_set_where(c => c is 'A'..='Z' | 'a'..='z' | '0'..='9' | '-')
@@ -103,7 +103,7 @@ pub proof fn trailing_zero_is_ignored(token: [u8]) {
   claim centimetres_in(token + ['0']) == centimetres_in(token)
 }
 
-pub fn mark(token: [u8]) -> Kind? {
+pub fn mark(token: [u8]) -> Role? {
   // These give the spec's own range, since RunNumber is part of the code that they judge.
   claim every run in 1..=99 {
     (result is some(:start(found)) and found == run) == (token == ['S'] + decimal(run))
@@ -113,7 +113,7 @@ pub fn mark(token: [u8]) -> Kind? {
     (result is some(:finish(found)) and found == run) == (token == ['F'] + decimal(run))
   }
 
-  claim if result is some(kind) { kind is :start(1..=99) | :finish(1..=99) }
+  claim if result is some(role) { role is :start(1..=99) | :finish(1..=99) }
 
   if token.strip_prefix("S") is some(rest) { return :start(try run_number(rest)) }
   if token.strip_prefix("F") is some(rest) { return :finish(try run_number(rest)) }

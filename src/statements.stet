@@ -3,7 +3,7 @@
 import ./diagnostics { Diagnostic, Position }
 import ./scoring { CodeKind, Distance }
 import ./shapes
-import ./survey { Direction, Kind }
+import ./survey { Direction, Role }
 import ./tokens { Token }
 
 pub type Statement = grades | peaks | code | service | pipe | observation | end | abandon
@@ -39,7 +39,7 @@ pub data GradesLine { at: Position, thresholds: [Field<Int>; 4] }
 pub data PeaksLine { kind: Field<CodeKind>, thresholds: [Field<Int>; 4] }
 pub data CodeLine { kind: CodeKind, name: Field<Text>, score: Field<Int>, can_run: Bool }
 pub data PipeLine { at: Position, id: Field<Text>, direction: Direction, length: Field<Distance> }
-pub data ObservationLine { distance: Field<Distance>, name: Field<Text>, mark: Field<Kind>? }
+pub data ObservationLine { distance: Field<Distance>, name: Field<Text>, mark: Field<Role>? }
 
 spec type Shape = keyword | kind | number | name | run | id | direction | metres | mark
 

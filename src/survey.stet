@@ -4,10 +4,12 @@ import ./scoring { Distance }
 
 pub type Direction = down | up
 pub type RunNumber = Int where 1 <= it <= 99
-pub type Kind = point | start(RunNumber) | finish(RunNumber)
+
+// Whether an observation is a point defect, or one end of a run.
+pub type Role = point | start(RunNumber) | finish(RunNumber)
 
 // The distance is in centimetres.
-pub data Observation { distance: Int, code: Text, kind: Kind }
+pub data Observation { distance: Int, code: Text, role: Role }
 
 // What can be wrong with one observation, and with the end of the list.
 pub type Fault = range | order | already_open | not_open | mismatch | zero_run
@@ -16,8 +18,8 @@ pub data Unclosed {}
 // The start of the run that has this number and is open after these observations, if there is one.
 pub spec fn open_start(observations: [Observation], number: RunNumber) -> Observation? {
   last = observations.last() else return none
-  if last.kind == :start(number) { return last }
-  if last.kind == :finish(number) { return none }
+  if last.role == :start(number) { return last }
+  if last.role == :finish(number) { return none }
   open_start(observations[..observations.size - 1], number)
 }
 
@@ -38,7 +40,7 @@ pub spec fn may_follow(
     true
   }
 
-  is_paired = match next.kind {
+  is_paired = match next.role {
     :point => true
     :start(number) => open_start(earlier, number) is none
     :finish(number) => open_start(earlier, number) is some(start)
@@ -62,8 +64,8 @@ pub spec fn is_nothing_open(observations: [Observation]) -> Bool {
 }
 
 pub spec fn unfinished_count(observations: [Observation], number: RunNumber) -> Int {
-  observations.count(observation => observation.kind == :start(number))
-    - observations.count(observation => observation.kind == :finish(number))
+  observations.count(observation => observation.role == :start(number))
+    - observations.count(observation => observation.role == :finish(number))
 }
 
 // P1, for a whole list. The command makes the same calls as it reads a block, and `Block.close` has
@@ -128,7 +130,7 @@ pub fn Survey.observe(edit self, observation: Observation) -> Distance? {
   claim @accepted == if succeeds { old @accepted + [observation] } else { old @accepted }
   claim @direction == old @direction and @length == old @length
   claim if succeeds {
-    match observation.kind {
+    match observation.role {
       :finish(number) => result == open_start(old @accepted, number)?.distance
       :point | :start(_) => result is none
     }
@@ -136,7 +138,7 @@ pub fn Survey.observe(edit self, observation: Observation) -> Distance? {
 
   @check_distance(observation.distance)
   var started_at: Distance? = none
-  match observation.kind {
+  match observation.role {
     :point => {}
     :start(number) => {
       if @open_runs.has(number) { fail Fault.already_open }

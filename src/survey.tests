@@ -1,11 +1,11 @@
-fn point(distance: Int) -> Observation { Observation { distance, code: "CR", kind: :point } }
+fn point(distance: Int) -> Observation { Observation { distance, code: "CR", role: :point } }
 
 fn start(distance: Int, number: RunNumber, code: Str = "DE") -> Observation {
-  Observation { distance, code, kind: :start(number) }
+  Observation { distance, code, role: :start(number) }
 }
 
 fn finish(distance: Int, number: RunNumber, code: Str = "DE") -> Observation {
-  Observation { distance, code, kind: :finish(number) }
+  Observation { distance, code, role: :finish(number) }
 }
 
 test "distances run from 0 to the length, and may be equal" {

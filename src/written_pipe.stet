@@ -19,8 +19,8 @@ pub spec data WrittenPipe {
 }
 
 pub spec fn written_observation(line: ObservationLine) -> Observation {
-  kind = if line.mark is some(mark) { mark.value } else { :point }
-  Observation { distance: line.distance.value, code: line.name.value, kind }
+  role = if line.mark is some(mark) { mark.value } else { :point }
+  Observation { distance: line.distance.value, code: line.name.value, role }
 }
 
 // R9 and R10
@@ -45,7 +45,7 @@ pub spec fn WrittenPipe.is_paired(self) -> Bool {
 
 // R17, with R9's range and order. By P1, no run may finish where it starts.
 pub spec fn WrittenPipe.may_stop_at(self, distance: Distance) -> Bool {
-  may_follow(@direction, @length, @observations, Observation { distance, code: "", kind: :point })
+  may_follow(@direction, @length, @observations, Observation { distance, code: "", role: :point })
     and every number: RunNumber { open_start(@observations, number)?.distance != distance }
 }
 
@@ -63,7 +63,7 @@ pub spec fn WrittenPipe.finished_below(self, limit: Int, distance: Distance) -> 
   if not (1 <= number <= 99) { return self }
   earlier = @finished_below(number, distance)
   start = open_start(@observations, number) else return earlier
-  earlier.with_observation(Observation { distance, code: start.code, kind: :finish(number) })
+  earlier.with_observation(Observation { distance, code: start.code, role: :finish(number) })
 }
 
 // A whole block, with the DISTANCE of its `abandon` line if that's what closed it.
@@ -77,7 +77,7 @@ pub spec fn ClosedPipe.scored(self) -> WrittenPipe {
 // R13: what an observation adds to the total. A run is counted at its finish.
 pub spec fn amount(code_lines: [CodeLine], earlier: [Observation], next: Observation) -> Int {
   score = line_declaring(code_lines, next.code)?.score.value else 0
-  match next.kind {
+  match next.role {
     :point => score
     :start(_) => 0
     :finish(number) => {
@@ -97,7 +97,7 @@ pub spec fn WrittenPipe.grade(self) -> Int { 1 + @thresholds.count(least => leas
 
 // No defect goes unscored: each point and each finished run adds at least its code's score.
 pub proof fn each_defect_counts(pipe: WrittenPipe, line: ObservationLine) {
-  require pipe.allows(line), written_observation(line).kind is not :start(_)
+  require pipe.allows(line), written_observation(line).role is not :start(_)
   require every code in pipe.code_lines { code.score.value >= 1 }
   claim line_declaring(pipe.code_lines, line.name.value) is some(code)
     and pipe.followed_by(line).total() >= pipe.total() + code.score.value
@@ -160,7 +160,7 @@ pub spec fn are_mirrored(length: Int, these: [Observation], those: [Observation]
 }
 
 pub spec fn is_mirrored(length: Int, this: Observation, that: Observation) -> Bool {
-  this.distance == length - that.distance and this.code == that.code and this.kind == that.kind
+  this.distance == length - that.distance and this.code == that.code and this.role == that.role
 }
 
 // P4
@@ -176,7 +176,7 @@ pub proof fn mirror_is_graded_alike(pipe: WrittenPipe, mirror: WrittenPipe) {
       and amount(pipe.code_lines, these[..at], these[at])
         == amount(pipe.code_lines, those[..at], those[at])
   } by {
-    if these[at].kind is :start(number) | :finish(number) {
+    if these[at].role is :start(number) | :finish(number) {
       open_starts_are_mirrored(pipe.length, these[..at], those[..at], number)
     }
   }

@@ -28,7 +28,7 @@ pub spec fn defects_in(
   earlier = observations[..observations.size - 1]
   defects = defects_in(code_lines, kind, earlier)
   score = score_as(code_lines, kind, last.code) else return defects
-  match last.kind {
+  match last.role {
     :point => defects + [Defect { low: last.distance, high: last.distance, score }]
     :start(_) => defects
     :finish(number) => {

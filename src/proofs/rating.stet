@@ -9,7 +9,7 @@ spec fn sightings_in(
   last = observations.last() else return []
   earlier = sightings_in(code_lines, kind, observations[..observations.size - 1])
   score = score_as(code_lines, kind, last.code) else return earlier
-  earlier + [sighting(last.distance, last.kind, score)]
+  earlier + [sighting(last.distance, last.role, score)]
 }
 
 spec fn sightings_of(pipe: WrittenPipe, kind: CodeKind) -> [Sighting] {
@@ -60,7 +60,7 @@ proof fn all_are_passed(pipe: WrittenPipe, kind: CodeKind) {
 
   last = pipe.observations.last() else return
   all_are_passed(without_last(pipe), kind)
-  if last.kind is :finish(number) { open_start_is_passed(without_last(pipe), number) }
+  if last.role is :finish(number) { open_start_is_passed(without_last(pipe), number) }
 }
 
 // The score of the run with this number, if it's open and the camera has seen it cover a piece.
@@ -76,7 +76,7 @@ spec fn open_weight(pipe: WrittenPipe, kind: CodeKind, piece: Int) -> Int {
 }
 
 proof fn open_weight_changes(pipe: WrittenPipe, kind: CodeKind, piece: Int, changed: Int) {
-  require pipe.observations.last() is some(last) and match last.kind {
+  require pipe.observations.last() is some(last) and match last.role {
     :point => changed == 0
     :start(number) | :finish(number) => changed == number
   }
@@ -102,7 +102,7 @@ proof fn weights_agree(pipe: WrittenPipe, kind: CodeKind, piece: Int) {
   if pipe.observations.last() is some(last) {
     earlier_are_allowed(pipe)
     weights_agree(without_last(pipe), kind, piece)
-    match last.kind {
+    match last.role {
       :point => open_weight_changes(pipe, kind, piece, 0)
       :start(number) => open_weight_changes(pipe, kind, piece, number)
       :finish(number) => {
@@ -142,10 +142,10 @@ proof fn distances_agree(pipe: WrittenPipe, kind: CodeKind, distance: Int) {
   distances_agree(earlier, kind, distance)
   prove every number: RunNumber {
     is_open_at(pipe, kind, number, distance)
-      == if last.kind == :start(number) {
+      == if last.role == :start(number) {
         last.distance == distance and score_as(pipe.code_lines, kind, last.code) is not none
       } else {
-        last.kind != :finish(number) and is_open_at(earlier, kind, number, distance)
+        last.role != :finish(number) and is_open_at(earlier, kind, number, distance)
       }
   }
 }
@@ -175,7 +175,7 @@ proof fn observation_fits(pipe: WrittenPipe, kind: CodeKind, next: Observation) 
   }
 
   claim if score_as(pipe.code_lines, kind, next.code) is some(score) {
-    added = sighting(next.distance, next.kind, score)
+    added = sighting(next.distance, next.role, score)
     sightings_of(after, kind) == sightings_of(pipe, kind) + [added]
       and 0 <= sightings_of(pipe, kind).sum(item => item.change) + added.change <= 9900
       and total_of(defects_of(after, kind)) == total_of(defects_of(pipe, kind)) + amount
@@ -188,7 +188,7 @@ proof fn observation_fits(pipe: WrittenPipe, kind: CodeKind, next: Observation) 
   prove is_allowed(after)
   all_are_passed(pipe, kind)
   open_weight_fits(after, kind)
-  if next.kind is :finish(number) { open_start_is_passed(pipe, number) }
+  if next.role is :finish(number) { open_start_is_passed(pipe, number) }
 }
 
 proof fn scores_agree(pipe: WrittenPipe, kind: CodeKind, from: Int, piece: Int) {

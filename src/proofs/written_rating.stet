@@ -60,7 +60,7 @@ proof fn defects_are_mirrored(
   last = these.last() else return
   count = these.size - 1
   defects_are_mirrored(code_lines, kind, length, these[..count], those[..count])
-  if last.kind is :finish(number) {
+  if last.role is :finish(number) {
     open_starts_are_mirrored(length, these[..count], those[..count], number)
   }
 }
