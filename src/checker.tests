@@ -175,9 +175,11 @@ test "matches the model on abandoned logs" (
   samples: List<(SamplePipe, u8?)>,
   damages: List<Damage>,
 ) {
-  (pipes, cuts) = (samples.map(sample => sample.0), samples.map(sample => sample.1))
-  _ = outcome_checked_by_model(abandoned(rated_lines(pipes.map(pipe => pipe.crowded())), cuts))
-  lines = abandoned(rated_lines(pipes), cuts)
+  (pipes, camera_stops) = (samples.map(sample => sample.0), samples.map(sample => sample.1))
+  _ = outcome_checked_by_model(
+    abandoned(rated_lines(pipes.map(pipe => pipe.crowded())), camera_stops)
+  )
+  lines = abandoned(rated_lines(pipes), camera_stops)
   for count in 0..=min(damages.size, 2) {
     _ = outcome_checked_by_model(damaged(lines, damages[..count]))
     _ = outcome_checked_by_model(damaged(lines, damages[..count]), has_last_lf: false)

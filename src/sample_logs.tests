@@ -100,13 +100,13 @@ pub fn turned_around(lines: [Text]) -> List<Text> {
   turned
 }
 
-// Abandons the blocks of a valid log that have a cut. The camera stops in place of the observation
-// that the cut picks, or at the far manhole. A run may start just there, which is an error.
-pub fn abandoned(lines: [Text], cuts: [u8?]) -> List<Text> {
+// Abandons each block of a valid log that has a camera stop. That picks an observation to stop in
+// place of, or the far manhole. A run may start just there, which is an error.
+pub fn abandoned(lines: [Text], camera_stops: [u8?]) -> List<Text> {
   var kept = List<Text>(), block_start = 0, block_count = 0, far_end = ""
   for line in lines {
-    if line == "end" and cuts.get(block_count - 1) is some(some(cut)) {
-      at = block_start + cut % (kept.size - block_start + 1)
+    if line == "end" and camera_stops.get(block_count - 1) is some(some(camera_stop)) {
+      at = block_start + camera_stop % (kept.size - block_start + 1)
       stop = if at < kept.size { "abandon {kept[at].cut(' ').0}" } else { "abandon {far_end}" }
       kept.truncate(at)
       kept.push(stop)
@@ -134,7 +134,7 @@ table LineEnd   | text: Str {
 
 // A valid, rated log whose blocks may be abandoned, and whose lines end in various ways. It's short
 // enough for a test to try something at each of its bytes.
-pub data SampleLog { pipes: [SamplePipe; 2], cuts: [u8?; 2], line_ends: [LineEnd; 4] }
+pub data SampleLog { pipes: [SamplePipe; 2], camera_stops: [u8?; 2], line_ends: [LineEnd; 4] }
 
 // Keeps a few steps. The camera moves at each, so no run starts just where it's stopped.
 fn SamplePipe.shortened(self) -> SamplePipe {
@@ -143,7 +143,7 @@ fn SamplePipe.shortened(self) -> SamplePipe {
 }
 
 pub fn SampleLog.bytes(self) -> List<u8> {
-  lines = abandoned(rated_lines(@pipes.map(pipe => pipe.shortened())), @cuts)
+  lines = abandoned(rated_lines(@pipes.map(pipe => pipe.shortened())), @camera_stops)
   var log = ""
   for index, line in lines { log.add("{line}{@line_ends[index % @line_ends.size].text}") }
   log.into_bytes()

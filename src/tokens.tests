@@ -36,7 +36,7 @@ test "one CR is dropped, and only at the line's end" {
   expect listed("end \r ") == "1=end 5=\r"
 }
 
-test "a long line is cut short after the first token that has to be extra" {
+test "a long line gives no tokens after the first that has to be extra" {
   expect listed("a b c d e f g h") == "1=a 3=b 5=c 7=d 9=e 11=f 13=g"
 }
 

@@ -57,11 +57,11 @@ test "P5: so does a damaged log" (
   damages: List<Damage>,
   stray_bytes: List<(u16, u8)>,
   is_rated: Bool,
-  cuts: List<u8?>,
+  camera_stops: List<u8?>,
   has_last_lf: Bool,
 ) with scenarios {
   lines = if is_rated { rated_lines(pipes) } else { valid_lines(pipes) }
-  var input = damaged(abandoned(lines, cuts), damages).join("\n").into_bytes()
+  var input = damaged(abandoned(lines, camera_stops), damages).join("\n").into_bytes()
   if has_last_lf { input.push('\n') }
   for (position, byte) in stray_bytes { input.insert(position % (input.size + 1), byte) }
   expect_grades_or_diagnostics(input)

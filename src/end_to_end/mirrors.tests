@@ -63,11 +63,11 @@ test "P7: the camera's direction changes nothing, and mirroring only D" (samples
   expect without_places(mirror.stdout) == without_places(original.stdout)
 }
 
-test "P4 and P7: mirroring an abandoned pipe changes only D" (pipe: SamplePipe, cut: u8)
+test "P4 and P7: mirroring an abandoned pipe changes only D" (pipe: SamplePipe, camera_stop: u8)
     with scenarios {
-  original = run_on_stdin(abandoned(rated_lines([pipe]), [cut]).join("\n") + "\n")
+  original = run_on_stdin(abandoned(rated_lines([pipe]), [camera_stop]).join("\n") + "\n")
   expect original.stdout.count(" abandoned\n") == 3 or original.stdout.ends_with(":9: zero-run\n")
 
-  mirror = run_on_stdin(abandoned(rated_lines([pipe.mirrored()]), [cut]).join("\n") + "\n")
+  mirror = run_on_stdin(abandoned(rated_lines([pipe.mirrored()]), [camera_stop]).join("\n") + "\n")
   expect without_places(mirror.stdout) == without_places(original.stdout)
 }
