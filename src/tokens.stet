@@ -51,17 +51,25 @@ spec fn is_next_token(content: [u8], offset: Int, token: Token) -> Bool {
     and (to == content.size or is_blank(content[to]))
 }
 
+// Whether these are more tokens than the spec's longest statement has, which is `peaks` with six.
+// The claims don't use `max_tokens`, since they'd still hold if that were set too low.
+pub spec fn are_too_many(tokens: [Token]) -> Bool { tokens.size > 6 }
+
+// Whether these are a line's first tokens, in turn. They have to be all of its tokens, unless
+// they're already too many for any statement.
+pub spec fn are_tokens_of(line: [u8], tokens: [Token]) -> Bool {
+  text = content_of(line)
+  (every index, token in tokens { is_next_token(text, end_of(tokens, index), token) })
+    and (are_too_many(tokens) or is_blank_between(text, end_of(tokens, tokens.size), text.size))
+}
+
 // Returns what comes before and after a line's first `#`, without the final CR.
 fn cut_at_comment(line: [u8]) -> ([u8], [u8]?) { (line.strip_suffix("\r") else line).cut('#') }
 
 // Returns a line's first `max_tokens` tokens. The line comes without its LF.
 pub fn tokenize(line: [u8], line_number: Int) -> List<Token> {
-  spec text = content_of(line)
   claim every token in result { token.at.line == line_number }
-  claim every index, token in result { is_next_token(text, end_of(result, index), token) }
-
-  // Nothing is overlooked in a line that's short enough to be a statement.
-  claim result.size >= 7 or is_blank_between(text, end_of(result, result.size), text.size)
+  claim are_tokens_of(line, result)
 
   (content, _) = cut_at_comment(line)
   var tokens = List<Token>(), offset = content.skip(0, blanks)

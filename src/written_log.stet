@@ -6,7 +6,9 @@ import ./declarations { may_add_code, may_add_grades, may_add_peaks, may_add_pip
 import ./scoring { Distance }
 import ./statements { CodeLine, GradesLine, ObservationLine, PeaksLine, PipeLine, Statement }
 import ./survey { Observation }
-import ./tokens { Token, are_tokens_of, cut_keeps_first_byte, has_bad_comment, some_token_has }
+import ./tokens {
+  Token, are_tokens_of, are_too_many, cut_keeps_first_byte, has_bad_comment, some_token_has,
+}
 import ./written_pipe { ClosedPipe, WrittenPipe, written_observation }
 
 // What one line says. It's `wrong` if it breaks R1, R4, R18 or R19.

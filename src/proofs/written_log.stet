@@ -7,7 +7,7 @@ spec fn is_clean(token: Token) -> Bool {
 
 proof fn statements_are_clean(line: [u8], tokens: [Token], has_lf: Bool) {
   require entry_in(line, tokens, has_lf) is not :wrong
-  claim tokens.size < 7 and every token in tokens { is_clean(token) }
+  claim not are_too_many(tokens) and every token in tokens { is_clean(token) }
 }
 
 proof fn pipes_are_only_added(entries: [Entry], count: Int) {
