@@ -8,6 +8,7 @@ import ./statements { CodeLine, Field, ObservationLine, PeaksLine, PipeLine }
 import ./survey {
   Fault, Role, Observation, RunNumber, Survey, is_nothing_open, may_follow, open_start,
 }
+import ./written_output { lines_for }
 import ./written_pipe { ClosedPipe, WrittenPipe }
 import ./written_rating { are_ratings_of, rated_kinds, thresholds_for }
 
@@ -19,13 +20,14 @@ pub data GradedPipe {
   is_abandoned: Bool,
 }
 
-// What each of the pipe's lines ends with.
-pub fn GradedPipe.ending(self) -> Str {
-  if @is_abandoned { " abandoned" } else { "" }
-}
+// All that's printed for the pipe: its own line, and then one for each rating (R15 and R17).
+pub fn GradedPipe.printed_lines(self) -> Text {
+  claim result == lines_for(self)
 
-pub GradedPipe is Shown {
-  fn text(self) -> Text { "{@id} total={@total} grade={@grade}{@ending()}" }
+  ending = if @is_abandoned { " abandoned\n" } else { "\n" }
+  var lines = "{@id} total={@total} grade={@grade}{ending}"
+  for rating in @ratings { lines.add("{@id} {rating}{ending}") }
+  lines
 }
 
 pub spec fn GradedPipe.is_right_for(self, closed: ClosedPipe) -> Bool {

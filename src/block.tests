@@ -1,6 +1,9 @@
 import ./statements { parse_code, parse_observation, parse_pipe }
 import ./tokens { tokenize }
 
+// These pipes have no ratings.
+fn GradedPipe.only_line(self) -> Text { @printed_lines().trim_suffix("\n") }
+
 // Returns the grade or the error of a 30 m pipe. Its first observation is line 1. If it's
 // abandoned, that distance is in centimetres, at column 9 of the line after the last observation.
 fn outcome(direction: Str, lines: [Str], abandoned_at: Distance? = none) -> Text {
@@ -19,10 +22,10 @@ fn outcome(direction: Str, lines: [Str], abandoned_at: Distance? = none) -> Text
 
   if abandoned_at is some(value) {
     distance = Field { value, at: Position { line: lines.size + 1, column: 9 } }
-    return block.abandon(distance, declarations).text() catch diagnostic { diagnostic.text() }
+    return block.abandon(distance, declarations).only_line() catch diagnostic { diagnostic.text() }
   }
 
-  block.close().text() catch diagnostic { diagnostic.text() }
+  block.close().only_line() catch diagnostic { diagnostic.text() }
 }
 
 test "R13: points and runs add up" {

@@ -4,10 +4,6 @@ import ./sample_logs {
   Damage, SamplePipe, abandoned, damaged, rated_lines, spare_words, valid_lines,
 }
 
-fn printed_for(pipe: GradedPipe) -> Text {
-  pipe.text() + pipe.ratings.map(rating => ", {pipe.id} {rating}{pipe.ending()}").join("")
-}
-
 // Returns the lines that would be printed for a log, with commas between them.
 fn outcome(lines: [Str], has_last_lf: Bool = true) -> Text {
   var checker = Checker.new()
@@ -16,7 +12,7 @@ fn outcome(lines: [Str], has_last_lf: Bool = true) -> Text {
   }
 
   match checker.finish() {
-    :graded(pipes) => pipes.map(pipe => printed_for(pipe)).join(", ")
+    :graded(pipes) => pipes.map(pipe => pipe.printed_lines()).join("").lines().join(", ")
     :rejected(errors) => errors.map(error => error.text()).join(", ")
   }
 }

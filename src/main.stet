@@ -5,9 +5,8 @@ must only panic explicitly
 
 import io
 import system
-import ./block { GradedPipe }
 import ./checker { Checker, Report }
-import ./written_rating { rating_words }
+import ./written_output { listing }
 
 fn check_log(path: Path?) -> Report {
   // Each line that's read is checked once, in turn, and the report waits for the end of the input.
@@ -44,35 +43,12 @@ fn check_log(path: Path?) -> Report {
   log.finish()
 }
 
-spec fn listing(report: Report) -> [u8] {
-  match report {
-    :graded(pipes) => pipes.flat_map(pipe => lines_for(pipe))
-    :rejected(errors) =>
-      errors.flat_map(error => "{error.at.line}:{error.at.column}: {error.problem.word}\n".bytes)
-  }
-}
-
-spec fn lines_for(pipe: GradedPipe) -> [u8] {
-  ending = if pipe.is_abandoned { " abandoned\n".bytes } else { "\n".bytes }
-  "{pipe.id} total={pipe.total} grade={pipe.grade}".bytes
-    + ending
-    + pipe.ratings.flat_map(rating => pipe.id.bytes + [' '] + rating_words(rating) + ending)
-}
-
-fn pipe_lines(pipe: GradedPipe) -> Text {
-  claim result == lines_for(pipe)
-
-  var lines = "{pipe}\n"
-  for rating in pipe.ratings { lines.add("{pipe.id} {rating}{pipe.ending()}\n") }
-  lines
-}
-
 fn print_report(report: Report) {
   claim if succeeds { io.printed() == listing(report) }
   claim if fails { Stdout.flush returned :failed(_) }
 
   io.with_stdout(add => match report {
-    :graded(pipes) => for pipe in pipes { add(pipe_lines(pipe)) }
+    :graded(pipes) => for pipe in pipes { add(pipe.printed_lines()) }
     :rejected(diagnostics) => for diagnostic in diagnostics { add("{diagnostic}\n") }
   })
 }

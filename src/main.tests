@@ -36,7 +36,7 @@ pub fn rejected(lines: Str) -> CommandResult {
 // The lines that each pipe would get, or none if the log is rejected.
 pub fn lines_of_each_pipe(log: [u8]) -> List<Text>? {
   report = with Stdin = FakeStdin.new(log) { check_log(none) }
-  if report is :graded(pipes) { pipes.map(pipe => pipe_lines(pipe)) } else { none }
+  if report is :graded(pipes) { pipes.map(pipe => pipe.printed_lines()) } else { none }
 }
 
 test "there has to be exactly one argument" with scenarios {
@@ -93,7 +93,8 @@ fn report_from_two_reads(log: [u8]) -> Report {
 
 test "a log gives the same result however it's split between reads" {
   log = "{header}pipe A1 down 30\r\n1.5 CR\r\n2 DE S1\n5.01 DE F1\nend"
-  expect report_from_two_reads(log) is :graded([pipe]) and pipe.text() == "A1 total=11 grade=3"
+  expect report_from_two_reads(log) is :graded([pipe])
+    and pipe.printed_lines() == "A1 total=11 grade=3\n"
 }
 
 test "R18: an LF is told from the log's end however the log is split between reads" {
