@@ -1,5 +1,5 @@
-// Checks a whole log, a line at a time. It knows where each statement belongs, and how to go on
-// after an error (R1 to R3, and R12).
+// Checks a whole log, a line at a time. It knows where each statement belongs (R1 to R3), when a
+// line has been cut or damaged (R18 and R19), and how to go on after an error (R12).
 import ./block { Block, GradedPipe }
 import ./declarations { Declarations }
 import ./diagnostics { Diagnostic }
@@ -27,6 +27,12 @@ spec fn are_right_for(pipes: [GradedPipe], written: [ClosedPipe]) -> Bool {
 
 // `skipping` is the rest of a block that has had its one error.
 type Place = outside | inside(Block) | skipping
+
+// What a line's first token makes of it.
+type Opening = blank | unknown_word | statement(Statement)
+
+// The bytes don't include the LF.
+data Line { number: Int, bytes: [u8], tokens: [Token], opening: Opening, has_lf: Bool }
 
 pub type Checker {
   line_number: Int,
@@ -91,37 +97,33 @@ pub fn Checker.new() -> Checker {
   }
 }
 
-// The line comes without its LF, and `has_lf` says whether it had one.
-pub fn Checker.add_line(edit self, line: [u8], has_lf: Bool) {
-  claim @entries == old @entries + [entry_in(line, tokenize(line, @entries.size), has_lf)]
+// The line's bytes come without its LF, and `has_lf` says whether it had one.
+pub fn Checker.add_line(edit self, bytes: [u8], has_lf: Bool) {
+  claim @entries == old @entries + [entry_in(bytes, tokenize(bytes, @entries.size), has_lf)]
 
   // P12: wherever in a line the damage is, and wherever the line is, the log has an error.
-  claim if is_damaged(line) { not @diagnostics.is_empty() }
+  claim if is_damaged(bytes) { not @diagnostics.is_empty() }
 
   // No later line takes an error back.
   claim (old @diagnostics).is_prefix_of(@diagnostics)
 
   @line_number += 1
-  line_tokens = tokenize(line, @line_number)
-  @entries = proof_only(@entries + [entry_in(line, line_tokens, has_lf)])
-  proof damaged_line_is_wrong(line, line_tokens, has_lf)
-  statement = if line_tokens.first() is some(first) { Statement.picked_by(first) } else { none }
-  if statement == :pipe { @place.leave_unended(edit @diagnostics) }
+  line_tokens = tokenize(bytes, @line_number)
+  @entries = proof_only(@entries + [entry_in(bytes, line_tokens, has_lf)])
+  proof damaged_line_is_wrong(bytes, line_tokens, has_lf)
 
-  if @place is not :skipping {
-    {
-      check_comment(line, @line_number)
-      if line_tokens.size > 0 {
-        @place.apply(statement, line_tokens, has_lf, edit @declarations, edit @pipes)
-      }
-    } catch diagnostic {
-      @diagnostics.push(diagnostic)
-      if statement == :pipe or @place is :inside(_) { @place = :skipping }
-    }
+  opening = opening_of(line_tokens)
+  if opening == :statement(:pipe) { @place.leave_unended(edit @diagnostics) }
+  if @place is :skipping {
+    @place.pass_over(opening)
+    return
   }
 
-  // Even a wrong or a skipped `end` or `abandon` closes the block.
-  if statement == :end or statement == :abandon { @place = :outside }
+  line = Line { number: @line_number, bytes, tokens: line_tokens, opening, has_lf }
+  @place.apply(line, edit @declarations, edit @pipes) catch diagnostic {
+    @diagnostics.push(diagnostic)
+    @place.pass_over(opening)
+  }
 }
 
 pub fn Checker.finish(take self) -> Report {
@@ -138,79 +140,105 @@ pub fn Checker.finish(take self) -> Report {
   if @diagnostics.is_empty() { :graded(@pipes) } else { :rejected(@diagnostics) }
 }
 
+fn opening_of(line_tokens: [Token]) -> Opening {
+  first = line_tokens.first() else return :blank
+  statement = Statement.picked_by(first) else return :unknown_word
+  :statement(statement)
+}
+
+// R2. A `pipe` line has already left any block that it was in, by R3.
+table belongs_in_block(statement: Statement) -> Bool {
+  :grades or :peaks or :code or :service or :pipe => false
+  :observation or :end or :abandon                => true
+}
+
 // Leaves the current block, if there is one, without its `end` or `abandon`.
 fn Place.leave_unended(edit self, edit diagnostics: List<Diagnostic>) {
   if self is :inside(open) { diagnostics.push(Diagnostic(:unended, open.opened_at)) }
   self = :outside
 }
 
+// R12: a wrong or a skipped line does nothing but start or stop the skipping.
+fn Place.pass_over(edit self, opening: Opening) {
+  match opening {
+    :statement(:end | :abandon) => self = :outside
+    :statement(:pipe) => self = :skipping
+    else => if self is :inside(_) { self = :skipping }
+  }
+}
+
+// Checks a line that isn't skipped, and does all that it says. It fails with the line's one error.
 fn Place.apply(
   edit self,
-  statement: Statement?,
-  line_tokens: [Token],
-  has_lf: Bool,
+  line: Line,
   edit declarations: Declarations,
   edit pipes: List<GradedPipe>,
 ) {
-  require line_tokens.size > 0
+  proved require line.opening == opening_of(line.tokens)
+  proved require every token in line.tokens { token.at.line == line.number }
   proved require if self is :inside(open) { open.written().code_lines == declarations.code_lines }
-  spec line_number = line_tokens[0].at.line
-  proved require every token in line_tokens { token.at.line == line_number }
-  proved require if self is :inside(open) { open.reaches_no_further(line_number - 1) }
+  proved require if self is :inside(open) { open.reaches_no_further(line.number - 1) }
 
   // An error is on its own line, except that `unclosed` points back into its block.
   claim if fails Diagnostic(error) {
-    error.at.line == line_number
-      or (statement == :end
+    error.at.line == line.number
+      or (line.opening == :statement(:end)
         and old self is :inside(open)
-        and open.opened_at.line <= error.at.line < line_number)
+        and open.opened_at.line <= error.at.line < line.number)
   }
 
   claim if self is :inside(open) {
     open.written().code_lines == declarations.code_lines
-      and open.reaches_no_further(line_number)
-      and if succeeds and statement == :pipe {
-        open.opened_at.line == line_number
+      and open.reaches_no_further(line.number)
+      and if succeeds and line.opening == :statement(:pipe) {
+        open.opened_at.line == line.number
       } else {
         old self is :inside(before) and open.opened_at == before.opened_at
       }
   }
 
-  at = line_tokens[0].at
-  match statement else fail Diagnostic(:unknown_word, at) {
-    :grades => {
-      if self is :inside(_) { fail Diagnostic(:misplaced, at) }
-      declarations.add_grades(statements.parse_grades(line_tokens))
-    }
-    :peaks => {
-      if self is :inside(_) { fail Diagnostic(:misplaced, at) }
-      declarations.add_peaks(statements.parse_peaks(line_tokens))
-    }
-    :code | :service => {
-      if self is :inside(_) { fail Diagnostic(:misplaced, at) }
-      declarations.add_code(statements.parse_code(line_tokens))
-    }
+  check_comment(line.bytes, line.number)
+  statement = match line.opening {
+    :blank => return
+    :unknown_word => fail Diagnostic(:unknown_word, line.tokens[0].at)
+    :statement(picked) => picked
+  }
+
+  if belongs_in_block(statement) != (self is :inside(_)) {
+    fail Diagnostic(:misplaced, line.tokens[0].at)
+  }
+
+  match statement {
+    :grades => declarations.add_grades(statements.parse_grades(line.tokens))
+    :peaks => declarations.add_peaks(statements.parse_peaks(line.tokens))
+    :code | :service => declarations.add_code(statements.parse_code(line.tokens))
     :pipe => {
-      line = statements.parse_pipe(line_tokens)
-      thresholds = declarations.add_pipe(line)
-      self = :inside(Block.new(line, thresholds, declarations))
+      pipe = statements.parse_pipe(line.tokens)
+      thresholds = declarations.add_pipe(pipe)
+      self = :inside(Block.new(pipe, thresholds, declarations))
     }
     :observation => {
-      :inside(open) = edit self else fail Diagnostic(:misplaced, at)
-      open.observe(statements.parse_observation(line_tokens), declarations)
+      :inside(open) = edit self else never
+      open.observe(statements.parse_observation(line.tokens), declarations)
     }
     :end => {
-      :inside(open) = self else fail Diagnostic(:misplaced, at)
-      statements.parse_end(line_tokens)
-      pipes.push(open.close())
+      statements.parse_end(line.tokens)
+      pipes.push(@take_block().close())
     }
     :abandon => {
-      :inside(open) = edit self else fail Diagnostic(:misplaced, at)
-      distance = statements.parse_abandon(line_tokens)
+      distance = statements.parse_abandon(line.tokens)
 
-      // What's left of a distance that has lost its last digits is still a distance.
-      if not has_lf { fail Diagnostic(:cut_short, distance.at) }
-      pipes.push(open.abandon(distance, declarations))
+      // R18: what's left of a distance that has lost its last digits is still a distance.
+      if not line.has_lf { fail Diagnostic(:cut_short, distance.at) }
+      pipes.push(@take_block().abandon(distance, declarations))
     }
   }
+}
+
+// Leaves the current block, and returns it.
+fn Place.take_block(edit self) -> Block {
+  proved require self is :inside(_)
+
+  :inside(open) = replace(edit self, :outside) else never
+  open
 }
