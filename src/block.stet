@@ -6,7 +6,7 @@ import ./rating { Rater, Rating }
 import ./scoring { CodeKind, Distance, Grade, Thresholds, Total, grade, run_score }
 import ./statements { CodeLine, Field, ObservationLine, PeaksLine, PipeLine }
 import ./survey {
-  Fault, Role, Observation, RunNumber, Survey, is_nothing_open, may_follow, open_start,
+  Fault, Role, Observation, RunNumber, Survey, is_nothing_open, may_move_to, open_start,
 }
 import ./written_output { lines_for }
 import ./written_pipe { ClosedPipe, WrittenPipe }
@@ -209,12 +209,7 @@ pub fn Block.abandon(
   for number in 1..100 {
     invariant @written() == before.finished_below(number, distance.value)
     invariant @opened_at == old @opened_at
-    invariant may_follow(before.direction, before.length, @survey.accepted, Observation {
-      distance: distance.value,
-      code: "",
-      role: :point,
-    })
-
+    invariant may_move_to(before.direction, before.length, @survey.accepted, distance.value)
     invariant every other: RunNumber {
       open_start(@survey.accepted, other)
         == if other < number { none } else { open_start(before.observations, other) }

@@ -23,6 +23,26 @@ pub spec fn open_start(observations: [Observation], number: RunNumber) -> Observ
   open_start(observations[..observations.size - 1], number)
 }
 
+// R9: whether a distance is in range, and in order after `earlier`.
+pub spec fn may_move_to(
+  direction: Direction,
+  length: Int,
+  earlier: [Observation],
+  distance: Int,
+) -> Bool {
+  is_in_range = 0 <= distance <= length
+  is_in_order = if earlier.last() is some(previous) {
+    match direction {
+      :down => distance >= previous.distance
+      :up => distance <= previous.distance
+    }
+  } else {
+    true
+  }
+
+  is_in_range and is_in_order
+}
+
 // What P1 asks of an observation that comes after `earlier`.
 pub spec fn may_follow(
   direction: Direction,
@@ -30,16 +50,6 @@ pub spec fn may_follow(
   earlier: [Observation],
   next: Observation,
 ) -> Bool {
-  is_in_range = 0 <= next.distance <= length
-  is_in_order = if earlier.last() is some(previous) {
-    match direction {
-      :down => next.distance >= previous.distance
-      :up => next.distance <= previous.distance
-    }
-  } else {
-    true
-  }
-
   is_paired = match next.role {
     :point => true
     :start(number) => open_start(earlier, number) is none
@@ -48,7 +58,7 @@ pub spec fn may_follow(
       and start.distance != next.distance
   }
 
-  is_in_range and is_in_order and is_paired
+  may_move_to(direction, length, earlier, next.distance) and is_paired
 }
 
 pub spec fn is_each_allowed(

@@ -4,7 +4,8 @@ import ./declarations { line_declaring }
 import ./scoring { Distance }
 import ./statements { CodeLine, ObservationLine, PeaksLine }
 import ./survey {
-  Direction, Observation, RunNumber, is_each_allowed, is_nothing_open, may_follow, open_start,
+  Direction, Observation, RunNumber, is_each_allowed, is_nothing_open, may_follow, may_move_to,
+  open_start,
 }
 
 // A block's lines so far, with what was declared before it.
@@ -45,7 +46,7 @@ pub spec fn WrittenPipe.is_paired(self) -> Bool {
 
 // R17, with R9's range and order. By P1, no run may finish where it starts.
 pub spec fn WrittenPipe.may_stop_at(self, distance: Distance) -> Bool {
-  may_follow(@direction, @length, @observations, Observation { distance, code: "", role: :point })
+  may_move_to(@direction, @length, @observations, distance)
     and every number: RunNumber { open_start(@observations, number)?.distance != distance }
 }
 
