@@ -1,12 +1,12 @@
 // An open pipe block. It checks and scores each observation, and gives each error its position (R9
 // to R11, R13, R15 and R17).
-import ./declarations { Declarations, line_declaring }
-import ./diagnostics { Diagnostic, Position }
+import ./declarations { Code, Declarations, is_code_as_declared, line_declaring }
+import ./diagnostics { Diagnostic, Position, Problem }
 import ./rating { Rater, Rating }
 import ./scoring { CodeKind, Distance, Grade, Thresholds, Total, grade, run_score }
 import ./statements { CodeLine, Field, ObservationLine, PeaksLine, PipeLine }
 import ./survey {
-  Fault, Role, Observation, RunNumber, Survey, is_nothing_open, may_move_to, open_start,
+  Fault, Observation, RunNumber, Survey, is_nothing_open, max_run_number, open_start,
 }
 import ./written_output { lines_for }
 import ./written_pipe { ClosedPipe, WrittenPipe }
@@ -139,19 +139,25 @@ pub fn Block.observe(edit self, line: ObservationLine, declarations: Declaration
     (old @latest_starts).get(number) == start or has_token_at(line, start)
   }
 
-  distance = line.distance.value
-  @survey.check_distance(distance) catch fault { fail locate(fault, line) }
+  @survey.check_distance(line.distance.value) catch fault { fail locate(fault, line) }
   code = declarations.code(line.name.value) else fail Diagnostic(:undeclared, line.name.at)
   if line.mark is some(mark) and not code.can_run { fail Diagnostic(:not_run, mark.at) }
+  @record(observation_in(line), code, line.mark?.at) catch fault { fail locate(fault, line) }
+}
 
-  observation = observation_in(line)
-  started_at = @survey.observe(observation) catch fault { fail locate(fault, line) }
-  if observation.role is :start(number) { @latest_starts[number] = mark_position(line) }
+// Pairs and scores an observation whose code has been checked, or fails with a Fault. `mark_at` is
+// where its MARK is written, if it has one.
+fn Block.record(edit self, observation: Observation, code: Code, mark_at: Position?) {
+  proved require is_code_as_declared(code, line_declaring(@code_lines, observation.code))
+  proved require if observation.role is :start(_) { code.can_run and mark_at is not none }
+
+  started_at = @survey.observe(observation)
+  if observation.role is :start(number) { @latest_starts[number] = mark_at else never }
 
   amount = match observation.role {
     :point => code.score
     :start(_) => 0
-    :finish(_) => run_score(code.score, started_at else never, distance)
+    :finish(_) => run_score(code.score, started_at else never, observation.distance)
   }
 
   @total += amount
@@ -166,19 +172,12 @@ pub fn Block.close(self) -> GradedPipe {
   }
 
   @survey.check_closed() catch _ { fail Diagnostic(:unclosed, @earliest_open_start()) }
-  ratings = @raters.map(rater => rater.rating())
-  GradedPipe {
-    id: @id,
-    total: @total,
-    grade: grade(@thresholds, @total),
-    ratings,
-    is_abandoned: false,
-  }
+  @graded(is_abandoned: false)
 }
 
 // Closes the block where the camera stopped. Each open run finishes as if it had an F line there.
 pub fn Block.abandon(
-  edit self,
+  take self,
   distance: Field<Distance>,
   declarations: Declarations,
 ) -> GradedPipe {
@@ -196,41 +195,46 @@ pub fn Block.abandon(
   // P1: no run is left unscored, and none is graded that `end` would refuse with those F lines.
   claim if succeeds { before.finished_at(distance.value).is_paired() }
 
-  claim @opened_at == old @opened_at and @written().code_lines == before.code_lines
-  claim every number, start in @latest_starts {
-    (old @latest_starts).get(number) == start or start == distance.at
+  @finish_open_runs(distance.value, declarations) catch fault {
+    fail Diagnostic(problem_for(fault), distance.at)
   }
 
-  at = distance.at
-  @survey.check_distance(distance.value) catch fault {
-    fail Diagnostic(if fault == :range { :range } else { :order }, at)
+  @graded(is_abandoned: true)
+}
+
+// Moves the camera to a distance and finishes every open run there, or fails with a Fault.
+fn Block.finish_open_runs(edit self, distance: Distance, declarations: Declarations) {
+  proved require declarations.code_lines == @written().code_lines
+
+  spec before = old @written()
+  claim succeeds == before.may_stop_at(distance)
+  claim if succeeds {
+    @written() == before.finished_at(distance) and @written().is_paired()
   }
 
-  for number in 1..100 {
-    invariant @written() == before.finished_below(number, distance.value)
-    invariant @opened_at == old @opened_at
-    invariant may_move_to(before.direction, before.length, @survey.accepted, distance.value)
-    invariant every other: RunNumber {
-      open_start(@survey.accepted, other)
-        == if other < number { none } else { open_start(before.observations, other) }
-    }
+  @survey.check_distance(distance)
 
-    invariant every other: RunNumber {
-      if other < number {
-        open_start(before.observations, other)?.distance != distance.value
+  // Any order would give the same grades. The claims finish the runs by number, so this does too.
+  for number in 1..max_run_number + 1 {
+    invariant @written() == before.finished_below(number, distance)
+
+    // None of the runs so far started at this distance, since that's a `zero-run`.
+    invariant every earlier: RunNumber {
+      if earlier < number {
+        open_start(before.observations, earlier)?.distance != distance
       }
     }
 
-    invariant every other, start in @latest_starts {
-      (old @latest_starts).get(other) == start or start == at
-    }
-
-    code = @survey.open_code(number) else continue
-    mark = Field<Role> { value: :finish(number), at }
-    @observe(ObservationLine { distance, name: Field { value: code, at }, mark }, declarations)
+    finish = @survey.finish_for(number, distance) else continue
+    @record(finish, declarations.code(finish.code) else never, mark_at: none)
   }
+}
 
-  GradedPipe { ..@close(), is_abandoned: true }
+fn Block.graded(self, is_abandoned: Bool) -> GradedPipe {
+  proved require @written().is_paired()
+
+  ratings = @raters.map(rater => rater.rating())
+  GradedPipe { id: @id, total: @total, grade: grade(@thresholds, @total), ratings, is_abandoned }
 }
 
 fn Block.earliest_open_start(self) -> Position {
@@ -246,21 +250,24 @@ fn observation_in(line: ObservationLine) -> Observation {
   Observation { distance: line.distance.value, code: line.name.value, role }
 }
 
+table problem_for(fault: Fault) -> Problem {
+  :range        => :range
+  :order        => :order
+  :already_open => :already_open
+  :not_open     => :not_open
+  :mismatch     => :mismatch
+  :zero_run     => :zero_run
+}
+
+// The error for a fault in an observation's line, at the token that R9 or R10 gives.
 fn locate(fault: Fault, line: ObservationLine) -> Diagnostic {
   proved require if fault is :already_open | :not_open { line.mark is not none }
 
-  match fault {
-    :range => Diagnostic(:range, line.distance.at)
-    :order => Diagnostic(:order, line.distance.at)
-    :already_open => Diagnostic(:already_open, mark_position(line))
-    :not_open => Diagnostic(:not_open, mark_position(line))
-    :mismatch => Diagnostic(:mismatch, line.name.at)
-    :zero_run => Diagnostic(:zero_run, line.distance.at)
+  at = match fault {
+    :range | :order | :zero_run => line.distance.at
+    :mismatch => line.name.at
+    :already_open | :not_open => line.mark?.at else never
   }
-}
 
-fn mark_position(line: ObservationLine) -> Position {
-  proved require line.mark is not none
-
-  line.mark?.at else never
+  Diagnostic(problem_for(fault), at)
 }

@@ -2,8 +2,10 @@
 // R11). A Survey takes them one at a time, so a block of any size needs only its open runs.
 import ./scoring { Distance }
 
+pub const max_run_number = 99
+
 pub type Direction = down | up
-pub type RunNumber = Int where 1 <= it <= 99
+pub type RunNumber = Int where 1 <= it <= max_run_number
 
 // Whether an observation is a point defect, or one end of a run.
 pub type Role = point | start(RunNumber) | finish(RunNumber)
@@ -176,5 +178,8 @@ pub fn Survey.check_closed(self) {
 
 pub fn Survey.is_open(self, number: RunNumber) -> Bool { @open_runs.has(number) }
 
-// The code of the run that's open under this number, if there is one.
-pub fn Survey.open_code(self, number: RunNumber) -> Text? { @open_runs.get(number)?.code }
+// What would finish the run that has this number at a distance, if that run is open.
+pub fn Survey.finish_for(self, number: RunNumber, distance: Distance) -> Observation? {
+  start = try @open_runs.get(number)
+  Observation { distance, code: start.code, role: :finish(number) }
+}

@@ -60,6 +60,16 @@ pub spec fn WrittenPipe.finished_below(self, limit: Int, distance: Distance) -> 
   decreases limit
   claim result == WrittenPipe { ..self, observations: result.observations }
 
+  // Just those runs are finished, and the camera can still stop where it could before.
+  claim every number: RunNumber {
+    open_start(result.observations, number)
+      == if number < limit <= 100 { none } else { open_start(@observations, number) }
+  }
+
+  claim if may_move_to(@direction, @length, @observations, distance) {
+    may_move_to(@direction, @length, result.observations, distance)
+  }
+
   number = limit - 1
   if not (1 <= number <= 99) { return self }
   earlier = @finished_below(number, distance)
