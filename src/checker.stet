@@ -120,7 +120,7 @@ pub fn Checker.add_line(edit self, bytes: [u8], has_lf: Bool) {
   }
 
   line = Line { number: @line_number, bytes, tokens: line_tokens, opening, has_lf }
-  @place.apply(line, edit @declarations, edit @pipes) catch diagnostic {
+  @place.check_line(line, edit @declarations, edit @pipes) catch diagnostic {
     @diagnostics.push(diagnostic)
     @place.pass_over(opening)
   }
@@ -167,14 +167,31 @@ fn Place.pass_over(edit self, opening: Opening) {
   }
 }
 
-// Checks a line that isn't skipped, and does all that it says. It fails with the line's one error.
-fn Place.apply(
+// Checks a line that isn't skipped, and does what it says, or fails with its one error. This is
+// inline so that a line with no statement doesn't pay for a call.
+inline fn Place.check_line(
   edit self,
   line: Line,
   edit declarations: Declarations,
   edit pipes: List<GradedPipe>,
 ) {
-  proved require line.opening == opening_of(line.tokens)
+  check_comment(line.bytes, line.number)
+  match line.opening {
+    :blank => {}
+    :unknown_word => fail Diagnostic(:unknown_word, line.tokens[0].at)
+    :statement(statement) => @apply(statement, line, edit declarations, edit pipes)
+  }
+}
+
+// Does all that a statement says, which includes opening or closing a block.
+fn Place.apply(
+  edit self,
+  statement: Statement,
+  line: Line,
+  edit declarations: Declarations,
+  edit pipes: List<GradedPipe>,
+) {
+  require line.tokens.size > 0
   proved require every token in line.tokens { token.at.line == line.number }
   proved require if self is :inside(open) { open.written().code_lines == declarations.code_lines }
   proved require if self is :inside(open) { open.reaches_no_further(line.number - 1) }
@@ -182,7 +199,7 @@ fn Place.apply(
   // An error is on its own line, except that `unclosed` points back into its block.
   claim if fails Diagnostic(error) {
     error.at.line == line.number
-      or (line.opening == :statement(:end)
+      or (statement == :end
         and old self is :inside(open)
         and open.opened_at.line <= error.at.line < line.number)
   }
@@ -190,18 +207,11 @@ fn Place.apply(
   claim if self is :inside(open) {
     open.written().code_lines == declarations.code_lines
       and open.reaches_no_further(line.number)
-      and if succeeds and line.opening == :statement(:pipe) {
+      and if succeeds and statement == :pipe {
         open.opened_at.line == line.number
       } else {
         old self is :inside(before) and open.opened_at == before.opened_at
       }
-  }
-
-  check_comment(line.bytes, line.number)
-  statement = match line.opening {
-    :blank => return
-    :unknown_word => fail Diagnostic(:unknown_word, line.tokens[0].at)
-    :statement(picked) => picked
   }
 
   if belongs_in_block(statement) != (self is :inside(_)) {
