@@ -232,6 +232,7 @@ fn Block.finish_open_runs(edit self, distance: Distance, declarations: Declarati
 
 fn Block.graded(self, is_abandoned: Bool) -> GradedPipe {
   proved require @written().is_paired()
+  claim are_ratings_of(result.ratings, @written())
 
   ratings = @raters.map(rater => rater.rating())
   GradedPipe { id: @id, total: @total, grade: grade(@thresholds, @total), ratings, is_abandoned }

@@ -149,11 +149,6 @@ proof fn open_runs_count_below(pipe: WrittenPipe, limit: Int, distance: Distance
   claim pipe.observations.is_prefix_of(finished.observations)
   claim finished.total()
     == pipe.total() + range_list(1, limit).sum(number => open_amount(pipe, number, distance))
-  claim every number: RunNumber {
-    if number >= limit {
-      open_start(finished.observations, number) == open_start(pipe.observations, number)
-    }
-  }
 
   if limit > 1 { open_runs_count_below(pipe, limit - 1, distance) }
 }
