@@ -215,7 +215,7 @@ fn Block.finish_open_runs(edit self, distance: Distance, declarations: Declarati
   @survey.check_distance(distance)
 
   // Any order would give the same grades. The claims finish the runs by number, so this does too.
-  for number in 1..max_run_number + 1 {
+  for number in 1..=max_run_number {
     invariant @written() == before.finished_below(number, distance)
 
     // None of the runs so far started at this distance, since that's a `zero-run`.
