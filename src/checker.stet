@@ -175,11 +175,21 @@ inline fn Place.check_line(
   edit declarations: Declarations,
   edit pipes: List<GradedPipe>,
 ) {
-  check_comment(line.bytes, line.number)
-  match line.opening {
-    :blank => {}
-    :unknown_word => fail Diagnostic(:unknown_word, line.tokens[0].at)
-    :statement(statement) => @apply(statement, line, edit declarations, edit pipes)
+  statement = line.checked_statement() else return
+  @apply(statement, line, edit declarations, edit pipes)
+}
+
+// R19, and then R1. This returns none for a line with no tokens.
+inline fn Line.checked_statement(self) -> Statement? {
+  proved require @opening == opening_of(@tokens)
+  proved require every token in @tokens { token.at.line == @number }
+  claim if fails Diagnostic(error) { error.at.line == @number }
+
+  check_comment(@bytes, @number)
+  match @opening {
+    :blank => none
+    :unknown_word => fail Diagnostic(:unknown_word, @tokens[0].at)
+    :statement(statement) => statement
   }
 }
 
